@@ -1,0 +1,45 @@
+fn name(text: Str) -> Name { Name.read(text) else panic("that's a name") }
+
+fn compare(a: Str, b: Str) -> Agreement { agreement(name(a), name(b)) }
+
+test "a name is read with its surname last, or before a comma" {
+  expect name(" Wei-Ming  Chen ")
+    == Name { written: "Wei-Ming  Chen", surname: "chen", given: ["wei", "ming"] }
+  expect name("van der Berg, J.P.")
+    == Name { written: "van der Berg, J.P.", surname: "van der berg", given: ["j", "p"] }
+  expect name("W.Chen").surname == "chen"
+  expect name("Sukarno").given.is_empty()
+}
+
+test "a name needs a surname" { expect Name.read(each("", "  ", ".", ", Wei")) is none }
+
+test "full names are the same however they're written" {
+  expect compare("Wei Chen", each("Wei Chen", "CHEN, Wei", "wei\u{a0}chen")) == :same
+  expect compare("Wei-Ming Chen", each("Weiming Chen", "Wei Ming Chen")) == :same
+  expect compare("Émile Roux", "E\u{301}mile Roux") == :same
+  expect compare("陈, 伟", "陈, 伟") == :same
+}
+
+test "initials and missing given names are only compatible" {
+  expect compare("W. Chen", each("W. Chen", "Wei Chen", "Wen Chen", "W. M. Chen")) == :compatible
+  expect compare("Wei Chen", each("Chen", "Wei M. Chen")) == :compatible
+  expect compare("Chen", "Chen") == :compatible
+  expect compare("É. Roux", "Émile Roux") == :compatible
+}
+
+test "other given names and other surnames conflict" {
+  expect compare("Wei Chen", each("Wen Chen", "L. Chen", "Weiming Chen", "Wei Cheng"))
+    == :conflicting
+  expect compare("Wei M. Chen", "Wei L. Chen") == :conflicting
+  expect compare("Al Chen", "A. L. Chen") == :compatible
+}
+
+test "agreement doesn't depend on which name is first" {
+  givens = ["", "W.", "Wei", "Wen", "W. M.", "Wei Ming", "Weiming", "W. E. I."]
+  (a, b) = ("{each(givens)} Chen", "{each(givens)} Chen")
+  expect compare(a, b) == compare(b, a)
+}
+
+test "any text is read or refused" (text: Text) {
+  if Name.read(text) is some(found) { expect agreement(found, found) != :conflicting }
+}
