@@ -1,0 +1,102 @@
+// Paper records, and the CSV that they're read from.
+import csv
+import unicode
+import ./names { Name }
+
+pub type Year = Int where 0 <= it <= 9999
+
+// `key` is the name in a form that ignores case and spacing.
+pub data Institution { written: Text, key: Text }
+
+// A paper, with the one author entry that's to be put in a profile.
+pub data Paper {
+  id: Text,
+  author: Name,
+  coauthors: Map<Text, Text>,  // each name as it was written, by its key
+  institution: Institution?,
+  year: Year?,
+  title: Text,
+}
+
+pub type Problem =
+  | missing_column(Text)
+  | no_papers
+  | bad_name(line: Size, Text)
+  | bad_year(line: Size, Text)
+  | repeated_id(line: Size, Text)
+
+pub Problem is Shown {
+  fn text(self) -> LogLine {
+    match self {
+      :missing_column(column) => "the first line has no column called {column}"
+      :no_papers => "there are no papers"
+      :bad_name(line, name) => "line {line}: the name {name} has no surname"
+      :bad_year(line, year) => "line {line}: the year {year} isn't a number from 0 to 9999"
+      :repeated_id(line, id) => "line {line}: an earlier paper also has the id {id}"
+    }
+  }
+}
+
+// Made-up records in which a kelp ecologist and a cryptographer end up in one profile.
+pub const sample: Str = embed "sample.csv"
+
+const required_columns = ["name", "coauthors", "institution", "year"]
+
+pub fn read(text: Str) -> List<Paper> {
+  var reader = csv.named_reader(text, ',')
+  reader.rename_columns(column => column.trim().lower_ascii())
+  for column in required_columns {
+    if not reader.names.has(column) { fail Problem.missing_column(column) }
+  }
+
+  var papers = List<Paper>(), ids = Set<Text>()
+  while reader.next() {
+    paper = read_row(reader, default_id: "#{papers.size + 1}")
+    if not ids.add(paper.id) { fail Problem.repeated_id(reader.line, paper.id) }
+    papers.push(paper)
+  }
+
+  if papers.is_empty() { fail Problem.no_papers }
+  papers
+}
+
+fn read_row(row: csv.Reader, default_id: Str) -> Paper {
+  (id, name) = (cell(row, "id"), cell(row, "name"))
+  author = Name.read(name) else fail Problem.bad_name(row.line, name)
+  Paper {
+    id: if id.is_empty() { default_id } else { id },
+    coauthors: read_coauthors(row, author),
+    author,
+    institution: read_institution(cell(row, "institution")),
+    year: read_year(row),
+    title: cell(row, "title"),
+  }
+}
+
+// An optional column that's left out reads as blank.
+fn cell(row: csv.Reader, column: Str) -> Text { unicode.trim(row.get(column) else "") }
+
+fn read_coauthors(row: csv.Reader, author: Name) -> Map<Text, Text> {
+  var coauthors = Map<Text, Text>()
+  for written in cell(row, "coauthors").split(';') {
+    if unicode.trim(written).is_empty() { continue }
+    coauthor = Name.read(written) else fail Problem.bad_name(row.line, written)
+
+    // If a whole author list was pasted in, the name itself mustn't count as a shared coauthor.
+    if coauthor.key() != author.key() { coauthors[coauthor.key()] = coauthor.written }
+  }
+
+  coauthors
+}
+
+fn read_institution(written: Str) -> Institution? {
+  if written.is_empty() { return none }
+  Institution { written, key: unicode.words(unicode.name_key(written)).join(" ") }
+}
+
+fn read_year(row: csv.Reader) -> Year? {
+  written = cell(row, "year")
+  if written.is_empty() { return none }
+  number = written.to_int() else fail Problem.bad_year(row.line, written)
+  Year.of(number) else fail Problem.bad_year(row.line, written)
+}

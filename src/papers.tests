@@ -1,0 +1,47 @@
+const header = "name,coauthors,institution,year\n"
+
+test "the sample has sixteen papers" {
+  papers = read(sample)
+  expect papers.size == 16
+  expect papers[9].id == "P10" and papers[9].author.written == "W. Chen" and papers[9].year == 2016
+  expect papers[9].coauthors.values() == ["Priya Nair", "Omar Said"]
+  expect papers[9].institution?.key == "alder university"
+  expect papers[9].title == "Masking without fresh randomness"
+}
+
+test "columns may come in any order and case, and ids and titles are optional" {
+  [paper] = read("Year, Name ,notes,Institution,Coauthors\r\n2001,\"Chen, Wei\",x,A  B,\r\n")
+    else panic("that's one paper")
+  expect paper.id == "#1" and paper.title == "" and paper.year == 2001
+  expect paper.author.surname == "chen" and paper.institution?.key == "a b"
+}
+
+test "only the name has to be filled in" {
+  paper = read("{header}Chen, ; , , \n")[0]
+  expect paper.coauthors.is_empty() and paper.institution is none and paper.year is none
+}
+
+test "a coauthor counts once, and the author isn't their own coauthor" {
+  paper = read("{header}Wei Chen,\"Al Roy; Chen, Wei; Roy, Al;\",,\n")[0]
+  expect paper.coauthors.keys() == ["roy,al"]
+}
+
+test "a bad record is refused with its line" {
+  expect read("{header}Chen,,,2001\n,,,2001\n") fails Problem.bad_name(3, "")
+  expect read("{header}Chen,.,,2001\n") fails Problem.bad_name(2, ".")
+  year = each("soon", "-1", "10000", "99999999999999999999")
+  expect read("{header}Chen,,,{year}\n") fails Problem.bad_year(2, year)
+  expect read("id,{header}a,Chen,,,\na,Roy,,,\n") fails Problem.repeated_id(3, "a")
+  expect read("{header}Chen,,\n") fails csv.ParseError { line: 2, kind: :wrong_cell_count }
+}
+
+test "a file needs its columns and a paper" {
+  expect read("") fails Problem.missing_column("name")
+  expect read("name,coauthors,year\n") fails Problem.missing_column("institution")
+  expect read(header) fails Problem.no_papers
+}
+
+test "any text is read or refused" (text: Text) {
+  papers = read(header + text) catch _ { return }
+  expect not papers.is_empty()
+}
