@@ -1,0 +1,63 @@
+// What two papers have in common, and how many points that's worth.
+import ./names { Agreement }
+import ./papers { Paper }
+
+// Two papers are linked if they score this much. A name and a year together fall short of it.
+pub const threshold = 40
+
+const points_per_coauthor = 20
+const points_for_institution = 20
+const points_for_same_year = 10
+
+pub data Evidence {
+  name: Agreement,
+  shared_coauthors: Size,
+  is_same_institution: Bool,
+  years_apart: papers.Year?,
+}
+
+pub fn between(a: Paper, b: Paper) -> Evidence {
+  Evidence {
+    name: names.agreement(a.author, b.author),
+    shared_coauthors: a.coauthors.count((key, _) => b.coauthors.has(key)),
+    is_same_institution: a.institution is some(x) and b.institution is some(y) and x.key == y.key,
+    years_apart: if a.year is some(x) and b.year is some(y) { (x - y).abs() } else { none },
+  }
+}
+
+pub fn Evidence.name_points(self) -> Int {
+  match @name {
+    :same => 25
+    :compatible => 15
+    :conflicting => 0
+  }
+}
+
+pub fn Evidence.coauthor_points(self) -> Int { @shared_coauthors * points_per_coauthor }
+
+pub fn Evidence.institution_points(self) -> Int {
+  if @is_same_institution { points_for_institution } else { 0 }
+}
+
+pub fn Evidence.year_points(self) -> Int {
+  if @years_apart is some(years) { max(points_for_same_year - years, 0) } else { 0 }
+}
+
+pub fn Evidence.score(self) -> Int {
+  @name_points() + @coauthor_points() + @institution_points() + @year_points()
+}
+
+// Returns the score of the link between two papers, or none if they aren't linked.
+pub fn link_score(a: Paper, b: Paper) -> Int? {
+  claim if result is some(score) { score >= threshold and score == between(a, b).score() }
+
+  // Different surnames are never linked, and sharing a name is never enough.
+  claim if result is not none { a.author.surname == b.author.surname }
+  claim if result is not none {
+    (any key, _ in a.coauthors { b.coauthors.has(key) })
+      or a.institution is some(x) and b.institution is some(y) and x.key == y.key
+  }
+
+  found = between(a, b)
+  if found.name == :conflicting or found.score() < threshold { none } else { found.score() }
+}

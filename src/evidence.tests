@@ -1,0 +1,33 @@
+// Takes two records, each as "name,coauthors,institution,year".
+fn score(first: Str, second: Str) -> Int? {
+  [a, b] = papers.read("name,coauthors,institution,year\n{first}\n{second}\n")
+    else panic("that's two papers")
+  expect link_score(a, b) == link_score(b, a)
+  link_score(a, b)
+}
+
+test "each kind of evidence adds its points" {
+  expect score("Wei Chen,Al Roy,,", "Wei Chen,al roy,,") == 25 + 20
+  expect score("Wei Chen,,Alder,", "Wei Chen,,ALDER,") == 25 + 20
+  expect score("Wei Chen,Al Roy; Bo Li; Cy Ng,Alder,2010", "W. Chen,Bo Li; Al Roy,Alder,2013")
+    == 15 + 40 + 20 + 7
+}
+
+test "years that are far apart cost nothing" {
+  expect score("Wei Chen,,Alder,0", "Wei Chen,,Alder,{each(10, 11, 9999)}") == 45
+}
+
+test "a link needs forty points" {
+  expect score("W. Chen,,Alder,2010", "Wei Chen,,Alder,2015") == 40
+  expect score("W. Chen,,Alder,2010", "Wei Chen,,Alder,2016") is none
+}
+
+test "the same name in the same year isn't enough, and blanks aren't shared" {
+  expect score("Wei Chen,,,2010", "Wei Chen,,,2010") is none
+  expect score("Wei Chen,Wei Chen,,2010", "Wei Chen,Wei Chen,,2010") is none
+}
+
+test "no evidence makes up for names that conflict" {
+  rest = "Al Roy; Bo Li,Alder,2010"
+  expect score("Wei Chen,{rest}", "{each("Wen Chen", "Wei Cheng")},{rest}") is none
+}
