@@ -1,0 +1,135 @@
+// The merges that group papers into profiles, in the order that they're made.
+//
+// Step 0 has each paper in a profile of its own, and step n comes after the first n merges. A
+// profile is known by its first paper.
+import ./links { Link, Links }
+
+// The curator's word that two papers are by different people.
+pub data Mark { a: Size, b: Size } where a < b
+
+// `link` joins the profile `absorbed` to the profile `kept`.
+pub data Merge { link: Link, kept: Size, absorbed: Size }
+
+pub type History {
+  pub readonly links: Frozen<Links>,
+  pub readonly marks: List<Mark>,
+  pub readonly merges: List<Merge>,
+}
+  claim every mark in @marks { mark.b < @links.paper_count }
+  claim every merge in @merges { merge.kept < merge.absorbed < @links.paper_count }
+
+  // Entries marked as different people are never together.
+  claim every step in 0..=@merges.size { keeps_apart(@marks, @merges[..step]) }
+
+  // The highest-scoring permitted merge always goes first, until none is left.
+  claim every step, merge in @merges { is_best(@links.ranked, @marks, @merges[..step], merge) }
+  claim every link in @links.ranked { not is_permitted(@marks, @merges, link) }
+
+// The profile that a paper is in after these merges.
+pub spec fn profile_after(merges: [Merge], paper: Int) -> Int {
+  last = merges.last() else return paper
+  before = profile_after(merges[..merges.size - 1], paper)
+  if before == last.absorbed { last.kept } else { before }
+}
+
+pub spec fn are_together(merges: [Merge], a: Int, b: Int) -> Bool {
+  profile_after(merges, a) == profile_after(merges, b)
+}
+
+spec fn keeps_apart(marks: [Mark], merges: [Merge]) -> Bool {
+  every mark in marks { not are_together(merges, mark.a, mark.b) }
+}
+
+// The link runs between the profile of paper `a` and that of paper `b`.
+spec fn spans(merges: [Merge], link: Link, a: Int, b: Int) -> Bool {
+  are_together(merges, link.a, a) and are_together(merges, link.b, b)
+    or are_together(merges, link.a, b) and are_together(merges, link.b, a)
+}
+
+spec fn is_permitted(marks: [Mark], merges: [Merge], link: Link) -> Bool {
+  not are_together(merges, link.a, link.b)
+    and every mark in marks { not spans(merges, link, mark.a, mark.b) }
+}
+
+spec fn is_best(links: [Link], marks: [Mark], earlier: [Merge], merge: Merge) -> Bool {
+  (a, b) = (profile_after(earlier, merge.link.a), profile_after(earlier, merge.link.b))
+  links.has(merge.link)
+    and merge.kept == min(a, b)
+    and merge.absorbed == max(a, b)
+    and is_permitted(marks, earlier, merge.link)
+    and every link in links {
+      if is_permitted(marks, earlier, link) { link.score <= merge.link.score }
+    }
+}
+
+// Makes every merge that the marks permit.
+pub fn History.new(take links: Frozen<Links>, take marks: List<Mark>) -> History {
+  require marks.all(mark => mark.b < links.paper_count)
+  claim result.links == links and result.marks == marks
+
+  var merges = List<Merge>(), profile_of = each_alone(links.paper_count)
+
+  // Profiles only grow, so a link that's refused once stays refused, and one pass is enough.
+  for link in links.ranked {
+    if not permits(marks, profile_of, link) { continue }
+    (a, b) = (profile_of[link.a], profile_of[link.b])
+    merge = Merge { link, kept: min(a, b), absorbed: max(a, b) }
+    for edit profile in profile_of {
+      if profile == merge.absorbed { profile = merge.kept }
+    }
+
+    merges.push(merge)
+  }
+
+  History { links, marks, merges }
+}
+
+fn each_alone(paper_count: Size) -> List<Size> { List.filled_by(paper_count, paper => paper) }
+
+fn permits(marks: [Mark], profile_of: [Size], link: Link) -> Bool {
+  profile_of[link.a] != profile_of[link.b]
+    and not marks.any(mark => runs_between(profile_of, link, mark.a, mark.b))
+}
+
+fn runs_between(profile_of: [Size], link: Link, a: Size, b: Size) -> Bool {
+  ends = (profile_of[link.a], profile_of[link.b])
+  ends == (profile_of[a], profile_of[b]) or ends == (profile_of[b], profile_of[a])
+}
+
+// Returns each paper's profile at this step.
+pub fn History.assignment_at(self, step: Size) -> List<Size> {
+  require step <= @merges.size
+  claim result.size == @links.paper_count
+  claim every paper, profile in result {
+    profile < result.size and profile == profile_after(@merges[..step], paper)
+  }
+
+  // Going backward, the profile that was kept already knows where it ends up.
+  var ends_in = each_alone(@links.paper_count)
+  for merge in reverse @merges[..step] { ends_in[merge.absorbed] = ends_in[merge.kept] }
+  ends_in
+}
+
+// Returns the papers in each profile at this step, in the order of the file.
+pub fn History.profiles_at(self, step: Size) -> List<List<Size>> {
+  require step <= @merges.size
+
+  // Each paper is listed exactly once.
+  claim every paper in 0..@links.paper_count {
+    result.sum(profile => profile.count(member => member == paper)) == 1
+  }
+
+  // A profile holds just the papers that the merges have put together.
+  claim every profile in result {
+    not profile.is_empty() and every a in profile {
+      a < @links.paper_count and every b in 0..@links.paper_count {
+        profile.has(b) == are_together(@merges[..step], a, b)
+      }
+    }
+  }
+
+  var profiles = List.filled(@links.paper_count, List<Size>())
+  for paper, profile in @assignment_at(step) { profiles[profile].push(paper) }
+  profiles.retain(members => not members.is_empty())
+  profiles
+}
