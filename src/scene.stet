@@ -1,0 +1,58 @@
+// What there is to see at one step. It's worked out when the step changes, and not for each frame.
+import ./history { History, Merge }
+
+// Where a paper comes in its profile.
+pub type Place = alone | first | middle | last
+
+// Which of the two profiles that this step merged a paper came from.
+pub type Side = kept | absorbed | neither
+
+pub data Row { paper: Size, place: Place, side: Side }
+
+pub data Scene {
+  step: Size,
+  profile_count: Size,
+  rows: List<Row>,  // a profile at a time
+  merge: Merge?,    // the one that this step made, which is none at step 0
+}
+
+pub fn Scene.at(history: History, step: Size) -> Scene {
+  merge: Merge? = if step == 0 { none } else { history.merges[step - 1] }
+  profile_before = history.assignment_at(max(step - 1, 0))
+  profiles = history.profiles_at(step)
+  var rows = List<Row>()
+  for profile in profiles {
+    for at, paper in profile {
+      side = side_of(profile_before[paper], merge)
+      rows.push(Row { paper, place: place_of(at, profile.size), side })
+    }
+  }
+
+  Scene { step, profile_count: profiles.size, rows, merge }
+}
+
+pub fn Scene.row_of(self, paper: Size) -> Size {
+  @rows.find_where(row => row.paper == paper) else panic("every paper has a row")
+}
+
+fn place_of(at: Size, size: Size) -> Place {
+  if size == 1 {
+    :alone
+  } else if at == 0 {
+    :first
+  } else if at == size - 1 {
+    :last
+  } else {
+    :middle
+  }
+}
+
+fn side_of(profile: Size, merge: Merge?) -> Side {
+  if merge?.kept == profile {
+    :kept
+  } else if merge?.absorbed == profile {
+    :absorbed
+  } else {
+    :neither
+  }
+}
