@@ -25,6 +25,11 @@ pub fn between(a: Paper, b: Paper) -> Evidence {
   }
 }
 
+// Returns the names that `between` counts, as the first paper has them.
+pub fn shared_coauthors(a: Paper, b: Paper) -> List<Text> {
+  a.coauthors.filter((key, _) => b.coauthors.has(key)).values()
+}
+
 pub fn Evidence.name_points(self) -> Int {
   match @name {
     :same => 25

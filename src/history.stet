@@ -133,3 +133,30 @@ pub fn History.profiles_at(self, step: Size) -> List<List<Size>> {
   profiles.retain(members => not members.is_empty())
   profiles
 }
+
+// Returns the link behind the best other merge that was permitted when this step's was made.
+pub fn History.runner_up(self, step: Size) -> Link? {
+  require 1 <= step <= @merges.size
+  spec earlier = @merges[..step - 1]
+  spec winner = @merges[step - 1].link
+  claim if result is some(second) {
+    @links.ranked.has(second) and is_rival(@marks, earlier, winner, second)
+  }
+
+  claim every link in @links.ranked {
+    if is_rival(@marks, earlier, winner, link) {
+      result is some(second) and link.score <= second.score
+    }
+  }
+
+  profile_of = @assignment_at(step - 1)
+  chosen = @merges[step - 1].link
+  @links.ranked.first_where(link => {
+    permits(@marks, profile_of, link) and not runs_between(profile_of, link, chosen.a, chosen.b)
+  })
+}
+
+// Another link between the winner's two profiles is the same merge, and so no rival.
+spec fn is_rival(marks: [Mark], earlier: [Merge], winner: Link, link: Link) -> Bool {
+  is_permitted(marks, earlier, link) and not spans(earlier, link, winner.a, winner.b)
+}

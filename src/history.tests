@@ -82,6 +82,7 @@ test "every step matches the plain model" (sketches: List<Sketch>, pairs: List<(
     ranking = candidates(records, marks, groups)
     best = ranking[0]
     expect merge.link == best.link
+    expect history.runner_up(step + 1) == ranking.get(1)?.link
     absorbed = groups.remove(best.second)
     groups[best.first] = (groups[best.first] + absorbed).sorted()
   }

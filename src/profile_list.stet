@@ -28,7 +28,7 @@ pub fn show(edit app: App) {
   profiles = app.scene.profile_count.with_noun("profile", "profiles")
   title = "{rows.size.with_noun("paper", "papers")} in {profiles}"
   var selected = app.selected_row
-  ui.panel(title, width: :weighted(3), () => ui.with_size((width, _) => {
+  ui.panel(title, width: :fill, padding: (1, 0), () => ui.with_size((width, _) => {
     shown = columns[..if width < width_for_titles { columns.size - 1 } else { columns.size }]
     selected = ui.table_list("papers", shown, rows.size, selected, (row, column) => {
       ui.label(cell_text(app, rows[row], column), style: styles.of_side(rows[row].side))

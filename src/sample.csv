@@ -14,4 +14,4 @@ P12,Lian Chen,Hugo Prado,Alder University,2018,How sailors borrowed verbs
 P13,Wen Chen,Omar Said; Lars Holm,Kestrel Tech,2019,Threshold keys that survive resets
 P14,Wei Chen,Sofia Brandt; Ines Duarte,Alder University,2021,Replanting a kelp forest
 P15,Wei Chen,Noor Haddad,Tarn Observatory,2021,Dust around young stars
-P16,Ada Okafor,Mei Sato,Fenwick College,2022,Weights and measures at Gao
+P16,A. Okafor,Mei Sato,Fenwick College,2019,Weights and measures at Gao

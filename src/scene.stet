@@ -1,5 +1,6 @@
 // What there is to see at one step. It's worked out when the step changes, and not for each frame.
 import ./history { History, Merge }
+import ./links { Link }
 
 // Where a paper comes in its profile.
 pub type Place = alone | first | middle | last
@@ -14,6 +15,7 @@ pub data Scene {
   profile_count: Size,
   rows: List<Row>,  // a profile at a time
   merge: Merge?,    // the one that this step made, which is none at step 0
+  runner_up: Link?,
 }
 
 pub fn Scene.at(history: History, step: Size) -> Scene {
@@ -28,7 +30,8 @@ pub fn Scene.at(history: History, step: Size) -> Scene {
     }
   }
 
-  Scene { step, profile_count: profiles.size, rows, merge }
+  runner_up = if step == 0 { none } else { history.runner_up(step) }
+  Scene { step, profile_count: profiles.size, rows, merge, runner_up }
 }
 
 pub fn Scene.row_of(self, paper: Size) -> Size {

@@ -2,15 +2,22 @@
 import extra/term_ui as ui
 import extra/tui { Frame, Run }
 import ./app { App }
+import ./merge_panels
 import ./profile_list
 import ./styles
+
+const evidence_width = 38
 
 const keys = [("←→", "step"), ("s", "start"), ("e", "end"), ("q", "quit")]
 
 // This runs again after every key or timer, so it changes the state only inside a handler.
 pub fn show(edit app: App) {
   heading(app)
-  ui.row(height: :fill, () => profile_list.show(edit app))
+  ui.row(height: :fill, () => {
+    profile_list.show(edit app)
+    ui.column(width: :fixed(evidence_width), () => merge_panels.show(app))
+  })
+
   selected_paper(app)
   key_line()
   handle_keys(edit app)

@@ -1,0 +1,97 @@
+// The evidence for this step's merge, and for its runner-up.
+import extra/term_ui as ui
+import extra/tui { Run, Style }
+import ./app { App }
+import ./evidence
+import ./links { Link }
+import ./papers { Paper }
+import ./scene
+import ./styles
+
+pub fn show(app: App) {
+  merge = app.scene.merge else return introduction(app)
+  ui.panel("Merge {app.scene.step}", () => {
+    link_evidence(app, merge.link)
+    ui.styled_text(
+      runs: [
+        Run { text: "Joins " },
+        Run { text: papers_on(app, :kept), style: styles.of_side(:kept) },
+        Run { text: " and " },
+        Run { text: papers_on(app, :absorbed), style: styles.of_side(:absorbed) },
+      ],
+      wraps: false,
+    )
+  })
+
+  if app.scene.runner_up is some(link) {
+    lead = merge.link.score - link.score
+    margin = if lead == 0 { "tied" } else { "{lead.with_noun("point", "points")} behind" }
+    ui.panel("Runner-up, {margin}", () => link_evidence(app, link))
+  } else {
+    ui.panel("Runner-up", () => ui.text("No other merge was permitted.", style: styles.muted))
+  }
+}
+
+fn introduction(app: App) {
+  ui.panel("Before any merge", gap: 1, () => {
+    ui.text("Each paper starts in a profile of its own.")
+    if app.last_step() == 0 {
+      ui.text("No merge that's permitted scores {evidence.threshold} points, so none is made.")
+    } else {
+      ui.text("Press → to merge the two most similar profiles.")
+    }
+  })
+}
+
+fn papers_on(app: App, side: scene.Side) -> Text {
+  app.scene.rows.count(row => row.side == side).with_noun("paper", "papers")
+}
+
+fn link_evidence(app: App, link: Link) {
+  (a, b) = (app.papers.value[link.a], app.papers.value[link.b])
+  found = evidence.between(a, b)
+  ui.styled_text(
+    runs: [
+      Run { text: "{"{link.score}".pad_start(3)} ", style: styles.accent },
+      Run { text: "points link " },
+      id_of(app, link.a),
+      Run { text: " and " },
+      id_of(app, link.b),
+    ],
+    wraps: false,
+  )
+  points_line(found.name_points(), names_text(a, b))
+  points_line(found.coauthor_points(), coauthors_text(a, b))
+  points_line(found.institution_points(), institutions_text(a, b))
+  points_line(found.year_points(), years_text(a, b))
+}
+
+fn id_of(app: App, paper: Size) -> Run {
+  side = app.scene.rows[app.scene.row_of(paper)].side
+  Run { text: app.papers.value[paper].id, style: Style { ..styles.of_side(side), bold: true } }
+}
+
+fn points_line(points: Int, reason: Str) {
+  style = if points == 0 { styles.muted } else { styles.plain }
+  ui.label("{"+{points}".pad_start(3)} {reason}", style: style)
+}
+
+fn names_text(a: Paper, b: Paper) -> Text {
+  if a.author.written == b.author.written { return "both by {a.author.written}" }
+  "by {a.author.written} and {b.author.written}"
+}
+
+fn coauthors_text(a: Paper, b: Paper) -> Text {
+  shared = evidence.shared_coauthors(a, b)
+  if shared.is_empty() { "no coauthor in common" } else { "with {shared.join("; ")}" }
+}
+
+fn institutions_text(a: Paper, b: Paper) -> Text {
+  (some(first), some(second)) = (a.institution, b.institution) else return "institution unknown"
+  if first.key == second.key { "both at {first.written}" } else { "different institutions" }
+}
+
+fn years_text(a: Paper, b: Paper) -> Text {
+  (some(first), some(second)) = (a.year, b.year) else return "year unknown"
+  if first == second { "both in {first}" } else { "in {first} and {second}" }
+}
