@@ -1,4 +1,5 @@
 // The curator's session, and what she can do in it. This module knows nothing about the screen.
+import ./chain { Hop }
 import ./history { History }
 import ./links { Links }
 import ./papers { Paper }
@@ -10,6 +11,9 @@ pub type App {
   pub readonly history: Frozen<History>,
   pub readonly scene: Frozen<Scene>,
   pub readonly selected_row: Size = 0,
+  pub readonly picks: List<Size> = [],  // up to two different papers, the latest one last
+  pub readonly chain: List<Hop> = [],   // from the first pick to the second
+  pub notice: Text = "",                // the answer to the last key
 }
 
 pub fn App.new(take papers: List<Paper>) -> App {
@@ -40,3 +44,40 @@ pub fn App.step_forward(edit self) {
 pub fn App.step_back(edit self) {
   if @scene.step > 0 { @go_to(@scene.step - 1) }
 }
+
+// Picks the selected paper, or drops it if it's picked. A third pick replaces the oldest.
+pub fn App.toggle_pick(edit self) {
+  paper = @selected_paper()
+  if @picks.find(paper) is some(at) {
+    _ = @picks.remove(at)
+  } else {
+    @picks = @picks.last_items(1) + [paper]
+  }
+
+  @trace_chain()
+}
+
+fn App.trace_chain(edit self) {
+  @chain = if @picks is [from, to] { chain.between(@history.value, from, to) } else { [] }
+}
+
+const pick_first = "Pick two papers first, with ↑ ↓ and Space."
+
+// Goes to the merge that joined the two picked papers.
+pub fn App.jump(edit self) {
+  [a, b] = copy @picks else {
+    @notice = pick_first
+    return
+  }
+
+  if @history.joining_step(a, b) is some(step) {
+    @go_to(step)
+    @notice = "Merge {step} joined {@ids(a, b)}. It's the weakest link in their chain."
+  } else {
+    @notice = "No merge joins {@ids(a, b)}."
+  }
+}
+
+pub fn App.id(self, paper: Size) -> Str { @papers.value[paper].id }
+
+pub fn App.ids(self, a: Size, b: Size) -> Text { "{@id(a)} and {@id(b)}" }

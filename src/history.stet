@@ -160,3 +160,21 @@ pub fn History.runner_up(self, step: Size) -> Link? {
 spec fn is_rival(marks: [Mark], earlier: [Merge], winner: Link, link: Link) -> Bool {
   is_permitted(marks, earlier, link) and not spans(earlier, link, winner.a, winner.b)
 }
+
+// Returns the step whose merge put two different papers in one profile, or none if none does.
+pub fn History.joining_step(self, a: Size, b: Size) -> Size? {
+  require a != b
+  claim if result is some(step) { 1 <= step <= @merges.size }
+  claim every step in 0..=@merges.size {
+    are_together(@merges[..step], a, b) == (result is some(joined) and joined <= step)
+  }
+
+  var profile_a = a, profile_b = b
+  for at, merge in @merges {
+    if profile_a == merge.absorbed { profile_a = merge.kept }
+    if profile_b == merge.absorbed { profile_b = merge.kept }
+    if profile_a == profile_b { return at + 1 }
+  }
+
+  none
+}

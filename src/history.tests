@@ -1,3 +1,4 @@
+import ./chain
 import ./evidence
 import ./papers { Paper }
 
@@ -89,4 +90,38 @@ test "every step matches the plain model" (sketches: List<Sketch>, pairs: List<(
 
   expect history.final_profiles() == groups
   expect candidates(records, marks, groups).is_empty()
+}
+
+test "a chain's weakest link is the merge that joined its ends" (
+  sketches: List<Sketch>,
+  pairs: List<(u8, u8)>,
+) {
+  records = papers_from(sketches)
+  history = History(Frozen.of(Links.among(records)), marks_from(pairs, records.size))
+  for from in 0..records.size {
+    for to in 0..records.size {
+      if from != to { check_chain(history, from, to) }
+    }
+  }
+}
+
+fn check_chain(history: History, from: Size, to: Size) {
+  hops = chain.between(history, from, to)
+  joined = history.joining_step(from, to)
+  for step in 0..=history.merges.size {
+    is_together = history.profiles_at(step).any(profile => profile.has(from) and profile.has(to))
+    expect is_together == (joined is some(first) and first <= step)
+  }
+
+  expect hops.map(hop => hop.step).max() == joined
+  step = joined else return
+  var reached = from
+  for hop in hops {
+    link = history.merges[hop.step - 1].link
+    expect (link.a, link.b) == (min(reached, hop.paper), max(reached, hop.paper))
+    expect link.score >= history.merges[step - 1].link.score
+    reached = hop.paper
+  }
+
+  expect reached == to
 }

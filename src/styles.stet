@@ -6,6 +6,8 @@ pub const plain = Style {}
 pub const strong = Style { bold: true }
 pub const muted = Style { dim: true }
 pub const accent = Style { color: :yellow, bold: true }
+pub const weak = Style { color: :red, bold: true }
+pub const picked = Style { color: :green, bold: true }
 
 pub table of_side(side: Side) -> Style {
   :kept     => Style { color: :cyan }

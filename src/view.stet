@@ -2,32 +2,41 @@
 import extra/term_ui as ui
 import extra/tui { Frame, Run }
 import ./app { App }
+import ./chain_line
 import ./merge_panels
 import ./profile_list
 import ./styles
 
-const evidence_width = 38
-
-const keys = [("←→", "step"), ("s", "start"), ("e", "end"), ("q", "quit")]
+const keys = [("←→", "step"), ("e", "end"), ("Space", "pick"), ("j", "jump"), ("q", "quit")]
 
 // This runs again after every key or timer, so it changes the state only inside a handler.
 pub fn show(edit app: App) {
   heading(app)
   ui.row(height: :fill, () => {
     profile_list.show(edit app)
-    ui.column(width: :fixed(evidence_width), () => merge_panels.show(app))
+    ui.column(width: :percent(45), () => merge_panels.show(app))
   })
 
   selected_paper(app)
+  chain_line.show(app)
+  ui.label(" {app.notice}", style: styles.accent)
   key_line()
   handle_keys(edit app)
 }
 
 fn handle_keys(edit app: App) {
+  // Any key clears the answer to the one before, and then goes on to its own handler.
+  ui.intercept_keys(_ => {
+    app.notice.clear()
+    false
+  })
+
   if ui.is_pressed(:right) { app.step_forward() }
   if ui.is_pressed(:left) { app.step_back() }
   if ui.is_pressed(:char('s')) { app.go_to(0) }
   if ui.is_pressed(:char('e')) { app.go_to(app.last_step()) }
+  if ui.is_pressed(:char(' ')) { app.toggle_pick() }
+  if ui.is_pressed(:char('j')) { app.jump() }
   if ui.is_pressed(:char('q')) { ui.quit() }
 }
 

@@ -44,12 +44,14 @@ test "a wide terminal has room for the titles" {
   expect screen.press("").contains("Dust around young stars")
 }
 
+const list_width = 44
+
 // The text of the panels beside the list, without borders or blank lines.
 fn side_panels(screen: Str) -> List<Text> {
   var lines = List<Text>()
   for line in screen.lines()[1..20] {
     var text = ""
-    for char in line.char_list()[80 - evidence_width..] {
+    for char in line.char_list()[list_width..] {
       if char is not '\u{2500}'..='\u{257f}' { text.push_char(char) }
     }
 
@@ -85,4 +87,33 @@ test "ties and blank fields are spelled out" {
   var screen = Screen("name,coauthors,institution,year\n" + "Al Roy,Bo Li,,\n".repeat(3))
   shown = screen.press(right)
   expect shown.contains(each("Runner-up, tied", "+0 institution unknown", "+0 year unknown"))
+}
+
+// Picks P01, by the ecologist, and P02, by the cryptographer.
+const pick_both = " {down} "
+
+test "a jump lands on the merge that joined the picks" {
+  shown = screen_after("{pick_both}j")
+  expect shown.contains("Step 11 of 12") and shown.contains("44 points link P10 and P11")
+  expect shown.contains("Merge 11 joined P01 and P02.")
+  expect shown.contains("P01 ─93─ P03 ─52─ P06 ─72─ P11 ╳44╳ P10 ─63─ P07 ─64─ P05 ─92─ P02")
+}
+
+test "a jump needs two papers that are joined" {
+  expect screen_after(each("j", " j", "  j")).contains("Pick two papers first")
+  shown = screen_after(" {down.repeat(3)} j")
+  expect shown.contains("No merge joins P01 and P04.") and shown.contains("Step  0 of 12")
+}
+
+test "a third pick replaces the oldest" {
+  expect screen_after("{pick_both}{down.repeat(3)} j").contains("Merge 2 joined P02 and P05.")
+}
+
+test "a notice lasts until the next key" {
+  expect not screen_after("j{down}").contains("Pick two papers first")
+}
+
+test "a chain that's too long is cut down to the part around its weak link" {
+  var screen = Screen(size: (50, 24))
+  expect screen.press(pick_both).contains("P01 … P06 ─72─ P11 ╳44╳ P10 ─63─ P07 … P02")
 }
