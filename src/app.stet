@@ -1,6 +1,6 @@
 // The curator's session, and what she can do in it. This module knows nothing about the screen.
 import ./chain { Hop }
-import ./history { History }
+import ./history { History, Mark }
 import ./links { Links }
 import ./papers { Paper }
 import ./scene { Scene }
@@ -76,6 +76,51 @@ pub fn App.jump(edit self) {
   } else {
     @notice = "No merge joins {@ids(a, b)}."
   }
+}
+
+// Marks the two picked papers as by different people, or takes that mark away if they have it.
+pub fn App.toggle_mark(edit self) {
+  [a, b] = copy @picks else {
+    @notice = pick_first
+    return
+  }
+
+  mark = Mark { a: min(a, b), b: max(a, b) }
+  if @history.marks.has(mark) { return @remove_mark(mark) }
+
+  outcome = if @history.joining_step(a, b) is some(step) {
+    "Merge {step} is undone. Press r to replay."
+  } else {
+    "No merge joined them."
+  }
+
+  @use_marks(@history.marks + [mark])
+  @notice = "{@ids(a, b)} are by different people. {outcome}"
+}
+
+pub fn App.undo_mark(edit self) {
+  if @history.marks.last() is some(mark) {
+    @remove_mark(mark)
+  } else {
+    @notice = "There are no marks."
+  }
+}
+
+fn App.remove_mark(edit self, mark: Mark) {
+  @use_marks(@history.marks.filter(other => other != mark))
+  @notice = "{@ids(mark.a, mark.b)} are no longer marked."
+}
+
+// Makes the merges again. If any of them changes, this goes to the step before the first that does.
+fn App.use_marks(edit self, take marks: List<Mark>) {
+  before = replace(edit @history, Frozen.of(History(@history.links, marks)))
+  var agreed = 0
+  while agreed < @last_step() and before.merges.get(agreed) == @history.merges[agreed] {
+    agreed += 1
+  }
+
+  @go_to(if before.merges == @history.merges { @scene.step } else { agreed })
+  @trace_chain()
 }
 
 pub fn App.id(self, paper: Size) -> Str { @papers.value[paper].id }

@@ -178,3 +178,11 @@ pub fn History.joining_step(self, a: Size, b: Size) -> Size? {
 
   none
 }
+
+// Returns for each mark the strongest link that it rules out at this step, if there is one.
+pub fn History.blocked_links(self, step: Size) -> List<Link?> {
+  profile_of = @assignment_at(step)
+  @marks.map(
+    mark => @links.ranked.first_where(link => runs_between(profile_of, link, mark.a, mark.b))
+  )
+}

@@ -16,6 +16,7 @@ pub data Scene {
   rows: List<Row>,  // a profile at a time
   merge: Merge?,    // the one that this step made, which is none at step 0
   runner_up: Link?,
+  blocked_links: List<Link?>,  // one for each mark
 }
 
 pub fn Scene.at(history: History, step: Size) -> Scene {
@@ -31,7 +32,8 @@ pub fn Scene.at(history: History, step: Size) -> Scene {
   }
 
   runner_up = if step == 0 { none } else { history.runner_up(step) }
-  Scene { step, profile_count: profiles.size, rows, merge, runner_up }
+  blocked_links = history.blocked_links(step)
+  Scene { step, profile_count: profiles.size, rows, merge, runner_up, blocked_links }
 }
 
 pub fn Scene.row_of(self, paper: Size) -> Size {

@@ -3,18 +3,29 @@ import extra/term_ui as ui
 import extra/tui { Frame, Run }
 import ./app { App }
 import ./chain_line
+import ./mark_list
 import ./merge_panels
 import ./profile_list
 import ./styles
 
-const keys = [("←→", "step"), ("e", "end"), ("Space", "pick"), ("j", "jump"), ("q", "quit")]
+const keys = [
+  ("←→", "step"),
+  ("e", "end"),
+  ("Space", "pick"),
+  ("j", "jump"),
+  ("d", "different"),
+  ("q", "quit"),
+]
 
 // This runs again after every key or timer, so it changes the state only inside a handler.
 pub fn show(edit app: App) {
   heading(app)
   ui.row(height: :fill, () => {
     profile_list.show(edit app)
-    ui.column(width: :percent(45), () => merge_panels.show(app))
+    ui.column(width: :percent(45), () => {
+      merge_panels.show(app)
+      mark_list.show(app)
+    })
   })
 
   selected_paper(app)
@@ -37,6 +48,8 @@ fn handle_keys(edit app: App) {
   if ui.is_pressed(:char('e')) { app.go_to(app.last_step()) }
   if ui.is_pressed(:char(' ')) { app.toggle_pick() }
   if ui.is_pressed(:char('j')) { app.jump() }
+  if ui.is_pressed(:char('d')) { app.toggle_mark() }
+  if ui.is_pressed(:char('u')) { app.undo_mark() }
   if ui.is_pressed(:char('q')) { ui.quit() }
 }
 

@@ -76,6 +76,9 @@ test "a merge is shown with its evidence, and so is its runner-up" {
     "+40 with Priya Nair; Lars Holm",
     "+20 both at Kestrel Tech",
     "+7 in 2010 and 2013",
+    "0 marks",
+    "Pick two papers and press d if",
+    "they're by different people.",
   ]
 }
 
@@ -116,4 +119,32 @@ test "a notice lasts until the next key" {
 test "a chain that's too long is cut down to the part around its weak link" {
   var screen = Screen(size: (50, 24))
   expect screen.press(pick_both).contains("P01 … P06 ─72─ P11 ╳44╳ P10 ─63─ P07 … P02")
+}
+
+test "a mark undoes the merge that joined the picks, and shows the link that it blocks" {
+  shown = screen_after("{pick_both}jd")
+  expect shown.contains("P01 and P02 are by different people. Merge 11 is undone.")
+  expect shown.contains("Step 10 of 11") and shown.contains("P01 stays apart from P02")
+  expect shown.contains("P01 ≠ P02 blocks P10 ╳44╳ P11")
+  expect screen_after("{pick_both}de").contains("16 papers in 5 profiles")
+  expect screen_after("{pick_both}dj").contains("No merge joins P01 and P02.")
+}
+
+test "a mark on papers that were never joined changes no merge" {
+  shown = screen_after(" {down.repeat(3)} {right}d")
+  expect shown.contains("No merge joined them.") and shown.contains("Step  1 of 12")
+  expect shown.contains("P01 ≠ P04") and not shown.contains("blocks")
+}
+
+test "a mark can be taken away" {
+  expect screen_after("{pick_both}d{each("d", "u")}e") == screen_after("{pick_both}e")
+  expect screen_after("{pick_both}du").contains("P01 and P02 are no longer marked.")
+  expect screen_after("u").contains("There are no marks.")
+}
+
+test "a mark needs two picks" { expect screen_after(" d").contains("Pick two papers first") }
+
+test "a mark can undo the only merge" {
+  var screen = Screen("name,coauthors,institution,year\n" + "Al Roy,Bo Li,,\n".repeat(2))
+  expect screen.press("{pick_both}ed").contains("Step 0 of 0")
 }
