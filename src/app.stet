@@ -13,7 +13,8 @@ pub type App {
   pub readonly selected_row: Size = 0,
   pub readonly picks: List<Size> = [],  // up to two different papers, the latest one last
   pub readonly chain: List<Hop> = [],   // from the first pick to the second
-  pub notice: Text = "",                // the answer to the last key
+  pub readonly is_replaying: Bool = false,
+  pub readonly notice: Text = "",  // the answer to the last key
 }
 
 pub fn App.new(take papers: List<Paper>) -> App {
@@ -121,6 +122,30 @@ fn App.use_marks(edit self, take marks: List<Mark>) {
 
   @go_to(if before.merges == @history.merges { @scene.step } else { agreed })
   @trace_chain()
+}
+
+pub fn App.start_replay(edit self) {
+  @go_to(0)
+  @is_replaying = true
+}
+
+// A long history takes several steps to a beat, so that no replay has more beats than this.
+const max_beats = 20
+
+pub fn App.advance_replay(edit self) {
+  @go_to(min(@scene.step + @last_step().ceil_div(max_beats), @last_step()))
+  if @scene.step == @last_step() {
+    @is_replaying = false
+    marks = @history.marks.size.with_noun("mark", "marks")
+    @notice =
+      "With {marks}, the merges end in {@scene.profile_count.with_noun("profile", "profiles")}."
+  }
+}
+
+// Any key stops a replay, and clears the answer to the key before.
+pub fn App.interrupt(edit self) {
+  @is_replaying = false
+  @notice.clear()
 }
 
 pub fn App.id(self, paper: Size) -> Str { @papers.value[paper].id }

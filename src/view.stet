@@ -8,12 +8,15 @@ import ./merge_panels
 import ./profile_list
 import ./styles
 
+const replay_beat = 350ms
+
 const keys = [
   ("←→", "step"),
   ("e", "end"),
   ("Space", "pick"),
   ("j", "jump"),
   ("d", "different"),
+  ("r", "replay"),
   ("q", "quit"),
 ]
 
@@ -30,16 +33,17 @@ pub fn show(edit app: App) {
 
   selected_paper(app)
   chain_line.show(app)
-  ui.label(" {app.notice}", style: styles.accent)
+  notice = if app.is_replaying { "Replaying. Any key stops it." } else { app.notice }
+  ui.label(" {notice}", style: styles.accent)
   key_line()
   handle_keys(edit app)
+  if app.is_replaying and ui.every("replay", replay_beat) { app.advance_replay() }
 }
 
 fn handle_keys(edit app: App) {
-  // Any key clears the answer to the one before, and then goes on to its own handler.
   ui.intercept_keys(_ => {
-    app.notice.clear()
-    false
+    app.interrupt()
+    false  // The key goes on to its own handler.
   })
 
   if ui.is_pressed(:right) { app.step_forward() }
@@ -50,6 +54,7 @@ fn handle_keys(edit app: App) {
   if ui.is_pressed(:char('j')) { app.jump() }
   if ui.is_pressed(:char('d')) { app.toggle_mark() }
   if ui.is_pressed(:char('u')) { app.undo_mark() }
+  if ui.is_pressed(:char('r')) { app.start_replay() }
   if ui.is_pressed(:char('q')) { ui.quit() }
 }
 

@@ -148,3 +148,36 @@ test "a mark can undo the only merge" {
   var screen = Screen("name,coauthors,institution,year\n" + "Al Roy,Bo Li,,\n".repeat(2))
   expect screen.press("{pick_both}ed").contains("Step 0 of 0")
 }
+
+fn Screen.wait(edit self, beats: Size) -> Text {
+  for _ in 0..beats {
+    @session.advance(replay_beat)
+    _ = @press("")
+  }
+
+  @press("")
+}
+
+test "a replay runs from the start to the corrected profiles" {
+  var screen = Screen()
+  expect screen.press("{pick_both}dr").contains("Step  0 of 11")
+  expect screen.wait(3).contains("Step  3 of 11")
+  shown = screen.wait(20)
+  expect shown.contains("Step 11 of 11")
+  expect shown.contains("With 1 mark, the merges end in 5 profiles.")
+}
+
+test "a key stops a replay" {
+  var screen = Screen()
+  _ = screen.press("r")
+  _ = screen.wait(2)
+  _ = screen.press(each("x", down))
+  expect screen.wait(5).contains("Step  2 of 12")
+}
+
+test "a replay ends within twenty beats, however many merges there are" {
+  count = each(1, 2, 21, 22, 70)
+  var screen = Screen("name,coauthors,institution,year\n" + "Al Roy,Bo Li,,\n".repeat(count))
+  _ = screen.press("r")
+  expect screen.wait(20).contains("the merges end in 1 profile.")
+}
