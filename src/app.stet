@@ -1,9 +1,12 @@
 // The curator's session, and what she can do in it. This module knows nothing about the screen.
+import unicode
 import ./chain { Hop }
 import ./history { History, Mark }
 import ./links { Links }
 import ./papers { Paper }
 import ./scene { Scene }
+
+pub type Dialog = closed | help | find
 
 // The state is copied for each key, so its large parts are Frozen.
 pub type App {
@@ -15,6 +18,8 @@ pub type App {
   pub readonly chain: List<Hop> = [],   // from the first pick to the second
   pub readonly is_replaying: Bool = false,
   pub readonly notice: Text = "",  // the answer to the last key
+  pub dialog: Dialog = :closed,
+  pub query: Text = "",
 }
 
 pub fn App.new(take papers: List<Paper>) -> App {
@@ -44,6 +49,31 @@ pub fn App.step_forward(edit self) {
 
 pub fn App.step_back(edit self) {
   if @scene.step > 0 { @go_to(@scene.step - 1) }
+}
+
+// Selects the paper whose id is the query, so that P1 doesn't find P10, or else the next match.
+pub fn App.find(edit self) {
+  id = unicode.trim(@query)
+  if @papers.value.find_where(paper => unicode.equals_no_case(paper.id, id)) is some(paper) {
+    @selected_row = @scene.row_of(paper)
+  } else {
+    @find_next()
+  }
+}
+
+// Selects the next paper in the list that mentions the query, going on from the top if need be.
+pub fn App.find_next(edit self) {
+  if @query.is_blank() {
+    @notice = "Press / and type what to find."
+    return
+  }
+
+  for distance in 1..=@scene.rows.size {
+    row = (@selected_row + distance) % @scene.rows.size
+    if @papers.value[@scene.rows[row].paper].mentions(@query) { return @select_row(row) }
+  }
+
+  @notice = "No paper mentions {@query}."
 }
 
 // Picks the selected paper, or drops it if it's picked. A third pick replaces the oldest.

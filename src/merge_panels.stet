@@ -38,7 +38,7 @@ fn introduction(app: App) {
     if app.last_step() == 0 {
       ui.text("No merge that's permitted scores {evidence.threshold} points, so none is made.")
     } else {
-      ui.text("Press → to merge the two most similar profiles.")
+      ui.text("Press → to merge the two most similar profiles, or e to see how they all end up.")
     }
   })
 }

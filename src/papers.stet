@@ -18,6 +18,13 @@ pub data Paper {
   title: Text,
 }
 
+// Whether the id, name, institution or title contains this text, in any case.
+pub fn Paper.mentions(self, text: Str) -> Bool {
+  wanted = unicode.name_key(text)
+  fields: [Str; 4] = [@id, @author.written, @institution?.written else "", @title]
+  fields.any(field => unicode.name_key(field).contains(wanted))
+}
+
 pub type Problem =
   | missing_column(Text)
   | no_papers

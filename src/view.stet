@@ -3,6 +3,7 @@ import extra/term_ui as ui
 import extra/tui { Frame, Run }
 import ./app { App }
 import ./chain_line
+import ./dialogs
 import ./mark_list
 import ./merge_panels
 import ./profile_list
@@ -12,11 +13,11 @@ const replay_beat = 350ms
 
 const keys = [
   ("←→", "step"),
-  ("e", "end"),
   ("Space", "pick"),
   ("j", "jump"),
   ("d", "different"),
   ("r", "replay"),
+  ("?", "help"),
   ("q", "quit"),
 ]
 
@@ -37,6 +38,7 @@ pub fn show(edit app: App) {
   ui.label(" {notice}", style: styles.accent)
   key_line()
   handle_keys(edit app)
+  dialogs.show(edit app)
   if app.is_replaying and ui.every("replay", replay_beat) { app.advance_replay() }
 }
 
@@ -55,6 +57,9 @@ fn handle_keys(edit app: App) {
   if ui.is_pressed(:char('d')) { app.toggle_mark() }
   if ui.is_pressed(:char('u')) { app.undo_mark() }
   if ui.is_pressed(:char('r')) { app.start_replay() }
+  if ui.is_pressed(:char('/')) { (app.dialog, app.query) = (:find, "") }
+  if ui.is_pressed(:char('n')) { app.find_next() }
+  if ui.is_pressed(:char('?')) { app.dialog = :help }
   if ui.is_pressed(:char('q')) { ui.quit() }
 }
 

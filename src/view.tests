@@ -181,3 +181,76 @@ test "a replay ends within twenty beats, however many merges there are" {
   _ = screen.press("r")
   expect screen.wait(20).contains("the merges end in 1 profile.")
 }
+
+test "a paper is found by its id, name, institution or title" {
+  expect screen_after("/p14\r").contains("P14 Replanting a kelp forest")
+  expect screen_after("/lian\r").contains("P08 Vowel shifts")
+  expect screen_after("/TARN\r").contains("P15 Dust around")
+  expect screen_after("/kelp\r").contains("P06 Otters")
+}
+
+test "n goes on to the next match, and then round to the first" {
+  expect screen_after("/kelp\rn").contains("P14 Replanting")
+  expect screen_after("/kelp\rnn").contains("P01 Kelp regrowth")
+}
+
+test "a whole id wins over one that only begins with it" {
+  var screen = Screen("id,name,coauthors,institution,year,title\nP1,Roy,,,,One\nP10,Roy,,,,Ten\n")
+  expect screen.press("/p1\r").contains("P1 One")
+}
+
+test "a search that finds nothing says so, and its letters aren't commands" {
+  var screen = Screen()
+  expect screen.press("/quiz e\r").contains("No paper mentions quiz e.")
+  expect screen.app.scene.step == 0 and not screen.session.has_quit()
+  expect screen_after(each("n", "/\r")).contains("Press / and type")
+}
+
+test "the help fits the screen, and closes" {
+  expect screen_after("?").contains(each("first or last step", "Esc closes this"))
+  expect screen_after("?{each("\x1b", "?", "q")}") == screen_after("")
+}
+
+test "no keys part a paper from its row, or put marked papers together" (
+  choices: List<u8>,
+  columns: u8,
+  rows: u8,
+) {
+  choosable = [
+    right,
+    left,
+    down,
+    down,
+    "\x1b[A",
+    " ",
+    " ",
+    "d",
+    "d",
+    "u",
+    "j",
+    "s",
+    "e",
+    "r",
+    "\t",
+    "?",
+    "/chen\r",
+    "n",
+  ]
+  var screen = Screen(size: (columns, rows % 50))
+  _ = screen.press(pick_both)
+  for choice in choices.first_items(30) {
+    _ = screen.press(choosable[choice % choosable.size])
+    _ = screen.wait(1)
+
+    // Read the profiles back from their brackets, as the curator would.
+    var profile_of = Map<Size, Int>(), profile = 0
+    for row in screen.app.scene.rows {
+      if row.place is :alone | :first { profile += 1 }
+      profile_of[row.paper] = profile
+    }
+
+    expect screen.app.scene.rows.size == 16 and profile_of.size == 16
+    expect profile == 16 - screen.app.scene.step
+    for mark in screen.app.history.marks { expect profile_of[mark.a] != profile_of[mark.b] }
+  }
+}
