@@ -8,6 +8,7 @@ import terminal
 import extra/term_ui as ui
 import ./app { App }
 import ./papers { Paper }
+import ./summary
 import ./view
 
 // Steps through the merges that group papers into author profiles. FILE is a CSV with the columns
@@ -49,6 +50,7 @@ fn main() -> u8 {
     return io.report(1, "samename: can't use the terminal: {e}")
   }
 
+  for line in summary.lines(app.papers.value, app.history.value) { Console.print(line) }
   match ending {
     :quit => 0
     :interrupted => 130  // as a shell reports Ctrl-C

@@ -17,7 +17,7 @@ test "q quits, and the terminal is put back" {
   Stdin.after(1s, "e")
   Stdin.after(2s, "q")
   expect main() == 0 and Terminal.mode is :normal
-  expect Stdout.out.contains("16 papers in 16 profiles")
+  expect Stdout.out.contains("16 papers in 16 profiles") and not Stdout.out.contains("Corrected")
 }
 
 test "Ctrl-C isn't a success" {
@@ -61,4 +61,27 @@ test "a missing file is reported" {
   run_as_written()
   Env.arguments = ["papers.csv"]
   expect main() == 1 and Log.lines == [`samename: "papers.csv": no such file or folder`]
+}
+
+test "the marks and the corrected profiles are printed at the end" {
+  run_as_written()
+  Stdin.after(1s, " \x1b[B d")
+  Stdin.after(2s, each("q", "\x03"))
+  _ = main()
+  expect Stdout.out.ends_with("""
+    Marked as by different people:
+      P01 and P02
+    Corrected profiles:
+      Wei Chen: P01, P03, P06, P11, P14
+      Wen Chen / W. Chen: P02, P05, P07, P10, P13
+
+    """)
+}
+
+test "a record can't send the terminal commands" {
+  run_as_written()
+  give_file("id,name,coauthors,institution,year\na\x1b]0;x,Roy\x07,,,\nb,Roy,,,\n")
+  Stdin.after(1s, " \x1b[B dq")
+  expect main() == 0 and Stdout.out.contains("Corrected profiles:")
+  expect not Stdout.out.contains("\x1b]0;x") and not Stdout.out.contains("Roy\x07")
 }

@@ -1,6 +1,7 @@
 // Types into the built program, PROGRAM, on a terminal of its own, and checks what it draws.
 //
-// Keep this to starting, a key or two and quitting. Test whole screens with a ui.Session.
+// This follows the walk through the sample in README.md. Whole screens are tested with a
+// ui.Session.
 import exec
 import net
 import settings
@@ -32,6 +33,10 @@ fn main() {
   wait_for(terminal, edit screen, "16 papers in 16 profiles")
   terminal.add("e".bytes)
   wait_for(terminal, edit screen, "16 papers in 4 profiles")
+  terminal.add("s/P01\r /P02\r j".bytes)
+  wait_for(terminal, edit screen, "44 points link P10 and P11")
+  terminal.add("dr".bytes)
+  wait_for(terminal, edit screen, "With 1 mark, the merges end in 5 profiles.")
   terminal.add("q".bytes)
 
   // Read to the end, since it can't end while the terminal's buffer is full.
