@@ -27,6 +27,9 @@ pub type History {
 
 // The profile that a paper is in after these merges.
 pub spec fn profile_after(merges: [Merge], paper: Int) -> Int {
+  claim if paper >= 0 { result >= 0 }
+  claim if every merge in merges { merge.kept < merge.absorbed } { result <= paper }
+
   last = merges.last() else return paper
   before = profile_after(merges[..merges.size - 1], paper)
   if before == last.absorbed { last.kept } else { before }
@@ -70,18 +73,67 @@ pub fn History.new(take links: Frozen<Links>, take marks: List<Mark>) -> History
   var merges = List<Merge>(), profile_of = each_alone(links.paper_count)
 
   // Profiles only grow, so a link that's refused once stays refused, and one pass is enough.
-  for link in links.ranked {
+  for at, link in links.ranked {
+    invariant profile_of.size == links.paper_count and is_assignment(merges, profile_of)
+    invariant every merge in merges { merge.kept < merge.absorbed < links.paper_count }
+    invariant every step in 0..=merges.size { keeps_apart(marks, merges[..step]) }
+    invariant every step, merge in merges { is_best(links.ranked, marks, merges[..step], merge) }
+    invariant every done in 0..at { not is_permitted(marks, merges, links.ranked[done]) }
+
     if not permits(marks, profile_of, link) { continue }
     (a, b) = (profile_of[link.a], profile_of[link.b])
     merge = Merge { link, kept: min(a, b), absorbed: max(a, b) }
-    for edit profile in profile_of {
-      if profile == merge.absorbed { profile = merge.kept }
-    }
-
+    prove is_best(links.ranked, marks, merges, merge)
+    proof merging_keeps_refusals(marks, merges, merge)
+    spec earlier = merges
+    apply(merge, edit profile_of)
     merges.push(merge)
+    prove every step in 0..=earlier.size { merges[..step] == earlier[..step] }
   }
 
   History { links, marks, merges }
+}
+
+// `profile_of` gives each paper's profile after these merges.
+spec fn is_assignment(merges: [Merge], profile_of: [Size]) -> Bool {
+  every paper, profile in profile_of {
+    profile < profile_of.size and profile == profile_after(merges, paper)
+  }
+}
+
+proof fn merging_keeps_refusals(marks: [Mark], earlier: [Merge], merge: Merge) {
+  spec a = profile_after(earlier, merge.link.a)
+  spec b = profile_after(earlier, merge.link.b)
+
+  require merge.kept == min(a, b), merge.absorbed == max(a, b)
+  require keeps_apart(marks, earlier), is_permitted(marks, earlier, merge.link)
+
+  claim keeps_apart(marks, earlier + [merge])
+  claim are_together(earlier + [merge], merge.link.a, merge.link.b)
+  claim every link: Link {
+    if not is_permitted(marks, earlier, link) { not is_permitted(marks, earlier + [merge], link) }
+  }
+
+  one_more_merge(earlier, merge)
+}
+
+proof fn one_more_merge(earlier: [Merge], merge: Merge) {
+  claim every paper: Int {
+    before = profile_after(earlier, paper)
+    profile_after(earlier + [merge], paper)
+      == if before == merge.absorbed { merge.kept } else { before }
+  }
+}
+
+fn apply(merge: Merge, edit profile_of: List<Size>) {
+  claim profile_of.size == (old profile_of).size
+  claim every paper, before in old profile_of {
+    profile_of[paper] == if before == merge.absorbed { merge.kept } else { before }
+  }
+
+  for edit profile in profile_of {
+    if profile == merge.absorbed { profile = merge.kept }
+  }
 }
 
 fn each_alone(paper_count: Size) -> List<Size> { List.filled_by(paper_count, paper => paper) }
@@ -100,13 +152,21 @@ fn runs_between(profile_of: [Size], link: Link, a: Size, b: Size) -> Bool {
 pub fn History.assignment_at(self, step: Size) -> List<Size> {
   require step <= @merges.size
   claim result.size == @links.paper_count
-  claim every paper, profile in result {
-    profile < result.size and profile == profile_after(@merges[..step], paper)
-  }
+  claim is_assignment(@merges[..step], result)
 
   // Going backward, the profile that was kept already knows where it ends up.
   var ends_in = each_alone(@links.paper_count)
-  for merge in reverse @merges[..step] { ends_in[merge.absorbed] = ends_in[merge.kept] }
+  for at in reverse 0..step {
+    invariant ends_in.size == @links.paper_count and every end in ends_in { end < ends_in.size }
+    invariant every paper in 0..ends_in.size {
+      now = profile_after(@merges[..at], paper)
+      0 <= now < ends_in.size and ends_in[now] == profile_after(@merges[..step], paper)
+    }
+
+    merge = @merges[at]
+    ends_in[merge.absorbed] = ends_in[merge.kept]
+  }
+
   ends_in
 }
 
@@ -128,8 +188,28 @@ pub fn History.profiles_at(self, step: Size) -> List<List<Size>> {
     }
   }
 
+  // No profile that's handed out holds both papers of a mark.
+  claim every profile in result {
+    every mark in @marks { not (profile.has(mark.a) and profile.has(mark.b)) }
+  }
+
   var profiles = List.filled(@links.paper_count, List<Size>())
-  for paper, profile in @assignment_at(step) { profiles[profile].push(paper) }
+  profile_of = @assignment_at(step)
+  for paper, profile in profile_of {
+    invariant profiles.size == profile_of.size
+    invariant every index, members in profiles {
+      every member in members { member < paper and profile_of[member] == index }
+    }
+
+    invariant every done in 0..paper { profiles[profile_of[done]].has(done) }
+    invariant every counted in 0..profile_of.size {
+      profiles.sum(members => members.count(member => member == counted))
+        == if counted < paper { 1 } else { 0 }
+    }
+
+    profiles[profile].push(paper)
+  }
+
   profiles.retain(members => not members.is_empty())
   profiles
 }
@@ -171,12 +251,29 @@ pub fn History.joining_step(self, a: Size, b: Size) -> Size? {
 
   var profile_a = a, profile_b = b
   for at, merge in @merges {
+    invariant profile_a == profile_after(@merges[..at], a)
+    invariant profile_b == profile_after(@merges[..at], b)
+    invariant every step in 0..=at { not are_together(@merges[..step], a, b) }
+
     if profile_a == merge.absorbed { profile_a = merge.kept }
     if profile_b == merge.absorbed { profile_b = merge.kept }
-    if profile_a == profile_b { return at + 1 }
+    if profile_a == profile_b {
+      prove every step in at + 1..=@merges.size { are_together(@merges[..step], a, b) } by {
+        stay_together(@merges, at + 1, step, a, b)
+      }
+
+      return at + 1
+    }
   }
 
   none
+}
+
+proof fn stay_together(merges: [Merge], from: Int, to: Int, a: Int, b: Int) {
+  require 0 <= from <= to <= merges.size, are_together(merges[..from], a, b)
+  claim are_together(merges[..to], a, b)
+
+  if from < to { stay_together(merges, from, to - 1, a, b) }
 }
 
 // Returns for each mark the strongest link that it rules out at this step, if there is one.
