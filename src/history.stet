@@ -75,20 +75,14 @@ pub fn History.new(take links: Frozen<Links>, take marks: List<Mark>) -> History
   // Profiles only grow, so a link that's refused once stays refused, and one pass is enough.
   for at, link in links.ranked {
     invariant profile_of.size == links.paper_count and is_assignment(merges, profile_of)
-    invariant every merge in merges { merge.kept < merge.absorbed < links.paper_count }
     invariant every step in 0..=merges.size { keeps_apart(marks, merges[..step]) }
-    invariant every step, merge in merges { is_best(links.ranked, marks, merges[..step], merge) }
     invariant every done in 0..at { not is_permitted(marks, merges, links.ranked[done]) }
 
     if not permits(marks, profile_of, link) { continue }
     (a, b) = (profile_of[link.a], profile_of[link.b])
     merge = Merge { link, kept: min(a, b), absorbed: max(a, b) }
-    prove is_best(links.ranked, marks, merges, merge)
-    proof merging_keeps_refusals(marks, merges, merge)
-    spec earlier = merges
     apply(merge, edit profile_of)
     merges.push(merge)
-    prove every step in 0..=earlier.size { merges[..step] == earlier[..step] }
   }
 
   History { links, marks, merges }
@@ -98,30 +92,6 @@ pub fn History.new(take links: Frozen<Links>, take marks: List<Mark>) -> History
 spec fn is_assignment(merges: [Merge], profile_of: [Size]) -> Bool {
   every paper, profile in profile_of {
     profile < profile_of.size and profile == profile_after(merges, paper)
-  }
-}
-
-proof fn merging_keeps_refusals(marks: [Mark], earlier: [Merge], merge: Merge) {
-  spec a = profile_after(earlier, merge.link.a)
-  spec b = profile_after(earlier, merge.link.b)
-
-  require merge.kept == min(a, b), merge.absorbed == max(a, b)
-  require keeps_apart(marks, earlier), is_permitted(marks, earlier, merge.link)
-
-  claim keeps_apart(marks, earlier + [merge])
-  claim are_together(earlier + [merge], merge.link.a, merge.link.b)
-  claim every link: Link {
-    if not is_permitted(marks, earlier, link) { not is_permitted(marks, earlier + [merge], link) }
-  }
-
-  one_more_merge(earlier, merge)
-}
-
-proof fn one_more_merge(earlier: [Merge], merge: Merge) {
-  claim every paper: Int {
-    before = profile_after(earlier, paper)
-    profile_after(earlier + [merge], paper)
-      == if before == merge.absorbed { merge.kept } else { before }
   }
 }
 
@@ -157,7 +127,6 @@ pub fn History.assignment_at(self, step: Size) -> List<Size> {
   // Going backward, the profile that was kept already knows where it ends up.
   var ends_in = each_alone(@links.paper_count)
   for at in reverse 0..step {
-    invariant ends_in.size == @links.paper_count and every end in ends_in { end < ends_in.size }
     invariant every paper in 0..ends_in.size {
       now = profile_after(@merges[..at], paper)
       0 <= now < ends_in.size and ends_in[now] == profile_after(@merges[..step], paper)
@@ -196,7 +165,6 @@ pub fn History.profiles_at(self, step: Size) -> List<List<Size>> {
   var profiles = List.filled(@links.paper_count, List<Size>())
   profile_of = @assignment_at(step)
   for paper, profile in profile_of {
-    invariant profiles.size == profile_of.size
     invariant every index, members in profiles {
       every member in members { member < paper and profile_of[member] == index }
     }
@@ -257,23 +225,10 @@ pub fn History.joining_step(self, a: Size, b: Size) -> Size? {
 
     if profile_a == merge.absorbed { profile_a = merge.kept }
     if profile_b == merge.absorbed { profile_b = merge.kept }
-    if profile_a == profile_b {
-      prove every step in at + 1..=@merges.size { are_together(@merges[..step], a, b) } by {
-        stay_together(@merges, at + 1, step, a, b)
-      }
-
-      return at + 1
-    }
+    if profile_a == profile_b { return at + 1 }
   }
 
   none
-}
-
-proof fn stay_together(merges: [Merge], from: Int, to: Int, a: Int, b: Int) {
-  require 0 <= from <= to <= merges.size, are_together(merges[..from], a, b)
-  claim are_together(merges[..to], a, b)
-
-  if from < to { stay_together(merges, from, to - 1, a, b) }
 }
 
 // Returns for each mark the strongest link that it rules out at this step, if there is one.

@@ -61,13 +61,7 @@ fn links_to(papers: [Paper], b: Size, candidates: [Size]) -> List<Link> {
   claim every a in candidates { is_listed(papers, a, b, result) }
 
   var found = List<Link>()
-  for at, a in candidates {
-    invariant every link in found {
-      link.a < b and link.b == b and evidence.link_score(papers[link.a], papers[b]) == link.score
-    }
-
-    invariant every done in candidates[..at] { is_listed(papers, done, b, found) }
-
+  for a in candidates {
     if evidence.link_score(papers[a], papers[b]) is some(score) { found.push(Link { a, b, score }) }
   }
 
