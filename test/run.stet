@@ -1,19 +1,44 @@
 // Types into the built program, PROGRAM, on a terminal of its own, and checks what it draws.
 //
-// This follows the walk through the sample in README.md. Whole screens are tested with a
-// ui.Session.
+// Whole screens are tested with a ui.Session, in src/view.tests.
 import exec
+import io
 import net
 import settings
 import tasks
 import extra/tui
 
-// Plays the program's output on `screen`, which is a terminal emulator, until that shows `text`.
+// Types each step's keys, waits until a terminal emulator shows its text, and at last quits.
+fn play(child: exec.Child, steps: [(Str, Str)]) {
+  terminal = Exec.stream(child, :input) else panic("it has no terminal")
+  var screen = tui.Pane.new(80, 24, 0)
+  for (keys, text) in steps {
+    terminal.add(keys.bytes)
+    wait_for(terminal, edit screen, text)
+  }
+
+  terminal.add("q".bytes)
+
+  // Read to the end, since it can't end while the terminal's buffer is full.
+  while tasks.limit_waits(10s, () => terminal.next()) is not none {}
+  if not exec.wait_for_end(child) is :exited(0) { panic("it didn't end cleanly") }
+}
+
 fn wait_for(terminal: net.Conn, edit screen: tui.Pane, text: Str) {
   while not screen.frame(0).text().contains(text) {
-    output = tasks.limit_waits(10s, () => terminal.next()) catch _ { none }
+    output = tasks.limit_waits(60s, () => terminal.next()) catch _ { none }
     _ = screen.push(output else panic("it didn't show {text}, but {screen.frame(0).text()}"))
   }
+}
+
+// Two scholars with 1,500 papers each, in which every two papers are linked.
+fn crowded_records() -> Text {
+  var text = "id,name,coauthors,institution,year\n"
+  for number in 0..3000 {
+    text.add("P{number},Wei Chen,{if number % 2 == 0 { "Al Roy" } else { "Bo Li" }},Alder,2010\n")
+  }
+
+  text
 }
 
 fn main() {
@@ -26,20 +51,20 @@ fn main() {
     input_permit: exec.any_input(),
   }
 
-  // To pass arguments, write "{program} ARG" in place of `program`.
-  :started(child) = exec.start(program, options) else panic("it didn't start")
-  terminal = Exec.stream(child, :input) else panic("it has no terminal")
-  var screen = tui.Pane.new(80, 24, 0)
-  wait_for(terminal, edit screen, "16 papers in 16 profiles")
-  terminal.add("e".bytes)
-  wait_for(terminal, edit screen, "16 papers in 4 profiles")
-  terminal.add("s/P01\r /P02\r j".bytes)
-  wait_for(terminal, edit screen, "44 points link P10 and P11")
-  terminal.add("dr".bytes)
-  wait_for(terminal, edit screen, "With 1 mark, the merges end in 5 profiles.")
-  terminal.add("q".bytes)
+  // This is the walk through the sample in README.md.
+  :started(on_sample) = exec.start(program, options) else panic("it didn't start")
+  play(on_sample, [
+    ("", "16 papers in 16 profiles"),
+    ("e", "16 papers in 4 profiles"),
+    ("\x1b[H \x1b[B j", "44 points link P10 and P11"),
+    ("dr", "With 1 mark, the merges end in 5 profiles."),
+  ])
 
-  // Read to the end, since it can't end while the terminal's buffer is full.
-  while tasks.limit_waits(10s, () => terminal.next()) is not none {}
-  if not exec.wait_for_end(child) is :exited(0) { panic("it didn't end cleanly") }
+  io.save("crowded.csv", crowded_records())
+  :started(on_crowd) = exec.start("{program} crowded.csv", options) else panic("it didn't start")
+  play(on_crowd, [
+    ("", "3,000 papers in 3,000 profiles"),
+    ("/P2998\r /P2999\r j", "Merge 2999 joined P2998 and P2999."),
+    ("dr", "With 1 mark, the merges end in 2 profiles."),
+  ])
 }
