@@ -14,3 +14,25 @@
 4. The runner-up is the best other merge that was permitted at that step.
 5. A jump lands on the very merge that joined my two papers.
 6. Sharing a name is never enough to link two papers, and different surnames are never linked.
+
+## Other rules that a user would notice
+- Of links with equal scores, the one whose later paper is first in the file goes first, and then
+  the one whose earlier paper is.
+- A surname is the last word of a name, or all that's before its comma. So write "van der Berg, Jo".
+- Names and institutions are compared without case or spacing, but accents count.
+- Given names conflict unless they're equal, or one is the other's initial, or one is left out.
+  Wei-Ming and Weiming are the same. A chain can still bridge a conflict, as W. does Wei and Wen.
+- Coauthors match only by their whole names, so A. Roy isn't Al Roy. One who has the author's own
+  name is ignored.
+- A blank institution or year matches nothing. A year is from 0 to 9999.
+- A paper with no id is called #1, #2 and so on, by its row. Two papers can't have one id.
+- One bad record refuses the whole file, with its line and exit code 1. So does a file of no papers.
+- The runner-up is a different pair of profiles, and never a second link between the same two.
+- A third pick replaces the oldest. The chain between the picks is the one in the finished history,
+  whichever step is shown.
+- Adding or removing a mark takes effect at once, and goes to the step before the first merge that
+  it changes.
+- A replay takes about seven seconds at most, so it shows a long history several merges at a time.
+  Any key stops it.
+- The summary on leaving lists only the profiles that hold a marked paper, and is left out if there
+  are no marks.
