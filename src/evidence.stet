@@ -54,7 +54,20 @@ pub fn Evidence.score(self) -> Int {
 
 // Returns the score of the link between two papers, or none if they aren't linked.
 pub fn link_score(a: Paper, b: Paper) -> Int? {
+  // Papers are linked just when their names don't conflict and they have the points.
+  claim (result is not none)
+    == (names.agreement(a.author, b.author) != :conflicting and points_by_table(a, b) >= 40)
+  claim if result is some(score) { score == points_by_table(a, b) }
+
+  // The evidence that's shown adds up to the score.
   claim if result is some(score) { score >= threshold and score == between(a, b).score() }
+
+  // Whatever the points are, a coauthor and an institution in common are never overlooked.
+  claim if names.agreement(a.author, b.author) != :conflicting
+      and coauthors_in_common(a, b) >= 1
+      and share_institution(a, b) {
+    result is not none
+  }
 
   // Different surnames are never linked, and sharing a name is never enough.
   claim if result is not none { a.author.surname == b.author.surname }
@@ -65,4 +78,26 @@ pub fn link_score(a: Paper, b: Paper) -> Int? {
 
   found = between(a, b)
   if found.name == :conflicting or found.score() < threshold { none } else { found.score() }
+}
+
+// The table in README.md. It uses none of the constants or helpers above, so that a slip in one of
+// those can't change it too.
+spec fn points_by_table(a: Paper, b: Paper) -> Int {
+  for_name = if names.agreement(a.author, b.author) == :same { 25 } else { 15 }
+  for_institution = if share_institution(a, b) { 20 } else { 0 }
+  for_year = if a.year is some(x) and b.year is some(y) {
+    max(10 - max(x - y, y - x), 0)
+  } else {
+    0
+  }
+
+  for_name + 20 * coauthors_in_common(a, b) + for_institution + for_year
+}
+
+spec fn coauthors_in_common(a: Paper, b: Paper) -> Int {
+  a.coauthors.entry_list().count(entry => b.coauthors.has(entry.key))
+}
+
+spec fn share_institution(a: Paper, b: Paper) -> Bool {
+  a.institution is some(x) and b.institution is some(y) and x.key == y.key
 }

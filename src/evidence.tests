@@ -13,6 +13,28 @@ test "each kind of evidence adds its points" {
     == 15 + 40 + 20 + 7
 }
 
+test "every coauthor in common counts, however many there are" {
+  count = each(1, 2, 3, 4, 10, 300)
+  team = List.filled_by(count, number => "Al Roy{number}").join("; ")
+  expect score("Wei Chen,{team}; Bo Li,,", "Wei Chen,Cy Ng; {team},,") == 25 + 20 * count
+}
+
+test "each year apart costs a point, and a blank year earns none" {
+  apart = each(0..=10)
+  expect score("Wei Chen,,Alder,2000", "Wei Chen,,Alder,{2000 + apart}") == 55 - apart
+  expect score("Wei Chen,,Alder,", "Wei Chen,,Alder,{each("", "0")}") == 45
+}
+
+test "institutions are compared without case or spacing, but with their accents" {
+  expect score("Wei Chen,,École Alder,", "Wei Chen,, E\u{301}COLE \u{a0}alder,") == 45
+  expect score("Wei Chen,,École Alder,", "Wei Chen,,{each("Ecole Alder", "École", "")},") is none
+}
+
+test "coauthors match only by their whole names" {
+  expect score("Wei Chen,Al Roy,,", "Wei Chen,\"ROY, Al\",,") == 45
+  expect score("Wei Chen,Al Roy,,", "Wei Chen,{each("A. Roy", "Roy", "Bo Roy", "Al Li")},,") is none
+}
+
 test "years that are far apart cost nothing" {
   expect score("Wei Chen,,Alder,0", "Wei Chen,,Alder,{each(10, 11, 9999)}") == 45
 }
