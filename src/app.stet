@@ -21,9 +21,16 @@ pub type App {
   pub dialog: Dialog = :closed,
   pub query: Text = "",
 }
+  claim every mark in @history.marks { @history.marks.count_of(mark) == 1 }
+
+  // Nothing but these two commands can add a mark or lose one.
+  claim every method except [toggle_mark, undo_mark, remove_mark, use_marks] {
+    @history.marks == old @history.marks
+  }
 
 pub fn App.new(take papers: List<Paper>) -> App {
   require not papers.is_empty()
+  claim result.history.marks.is_empty()
 
   history = History(Frozen.of(Links.among(papers)), [])
   scene = Scene.at(history, 0)
@@ -111,6 +118,15 @@ pub fn App.jump(edit self) {
 
 // Marks the two picked papers as by different people, or takes that mark away if they have it.
 pub fn App.toggle_mark(edit self) {
+  spec before = old @history.marks
+  claim if old @picks is [a, b] {
+    picked = Mark { a: min(a, b), b: max(a, b) }
+    @history.marks
+      == if before.has(picked) { before.filter(mark => mark != picked) } else { before + [picked] }
+  } else {
+    @history.marks == before
+  }
+
   [a, b] = copy @picks else {
     @notice = pick_first
     return
@@ -129,7 +145,11 @@ pub fn App.toggle_mark(edit self) {
   @notice = "{@ids(a, b)} are by different people. {outcome}"
 }
 
+// Takes away the latest mark.
 pub fn App.undo_mark(edit self) {
+  spec before = old @history.marks
+  claim @history.marks == before[..max(before.size - 1, 0)]
+
   if @history.marks.last() is some(mark) {
     @remove_mark(mark)
   } else {
@@ -144,6 +164,9 @@ fn App.remove_mark(edit self, mark: Mark) {
 
 // Makes the merges again. If any of them changes, this goes to the step before the first that does.
 fn App.use_marks(edit self, take marks: List<Mark>) {
+  proved require every mark in marks { marks.count_of(mark) == 1 }
+  claim @history.marks == old marks
+
   before = replace(edit @history, Frozen.of(History(@history.links, marks)))
   var agreed = 0
   while agreed < @last_step() and before.merges.get(agreed) == @history.merges[agreed] {

@@ -142,6 +142,41 @@ test "a mark can be taken away" {
   expect screen_after("u").contains("There are no marks.")
 }
 
+// Picks two papers by their ids, and marks or unmarks them. Neither may be picked already.
+fn mark(a: Str, b: Str) -> Text { "/{a}\r /{b}\r d" }
+
+// Each of these parts a different profile.
+const three_marks = mark("P01", "P02") + mark("P04", "P09") + mark("P08", "P12")
+
+// The lines in the list of marks, from the top.
+fn listed_marks(screen: Str) -> List<Text> {
+  side_panels(screen).filter(line => line.contains("≠"))
+}
+
+// The same, without the links that they block.
+fn marked_pairs(screen: Str) -> List<Text> {
+  listed_marks(screen).map(line => line.cut_text(" blocks").0)
+}
+
+test "a new mark keeps the earlier ones" {
+  shown = screen_after("{three_marks}e")
+  expect marked_pairs(shown) == ["P08 ≠ P12", "P04 ≠ P09", "P01 ≠ P02"]
+  expect shown.contains("16 papers in 7 profiles")
+}
+
+test "taking one mark away keeps the others" {
+  shown = screen_after("{three_marks}{mark("P09", "P04")}e")
+  expect marked_pairs(shown) == ["P08 ≠ P12", "P01 ≠ P02"]
+  expect shown.contains("16 papers in 6 profiles")
+}
+
+test "u takes the marks away from the latest to the first" {
+  expect marked_pairs(screen_after("{three_marks}u")) == ["P04 ≠ P09", "P01 ≠ P02"]
+  expect marked_pairs(screen_after("{three_marks}uu")) == ["P01 ≠ P02"]
+  expect marked_pairs(screen_after("{three_marks}uuu")).is_empty()
+  expect screen_after("{three_marks}u").contains("P08 and P12 are no longer marked.")
+}
+
 test "a mark needs two picks" { expect screen_after(" d").contains("Pick two papers first") }
 
 test "a mark can undo the only merge" {
