@@ -233,6 +233,22 @@ pub fn History.joining_step(self, a: Size, b: Size) -> Size? {
 
 // Returns for each mark the strongest link that it rules out at this step, if there is one.
 pub fn History.blocked_links(self, step: Size) -> List<Link?> {
+  require step <= @merges.size
+  claim result.size == @marks.size
+  claim every at, mark in @marks {
+    if result[at] is some(blocked) {
+      @links.ranked.has(blocked) and spans(@merges[..step], blocked, mark.a, mark.b)
+    }
+  }
+
+  claim every at, mark in @marks {
+    every link in @links.ranked {
+      if spans(@merges[..step], link, mark.a, mark.b) {
+        result[at] is some(blocked) and link.score <= blocked.score
+      }
+    }
+  }
+
   profile_of = @assignment_at(step)
   @marks.map(
     mark => @links.ranked.first_where(link => runs_between(profile_of, link, mark.a, mark.b))

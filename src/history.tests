@@ -36,6 +36,7 @@ test "every step matches the plain model" (sketches: List<Sketch>, pairs: List<(
   expect history.merges.size == steps.size - 1
   for step, expected in steps {
     expect history.profiles_at(step) == expected.groups
+    expect history.blocked_links(step) == marks.map(mark => library.blocked_link(expected, mark))
     if step > 0 {
       expect history.merges[step - 1].link == expected.link
       expect history.runner_up(step) == expected.runner_up

@@ -57,7 +57,7 @@ fn score(a: Sketch, b: Sketch) -> Int? {
 
 fn rank(link: Link) -> (Int, Int, Int) { (-link.score, link.b, link.a) }
 
-pub fn Library.best_link(self, first: [Size], second: [Size]) -> Link? {
+fn Library.best_link(self, first: [Size], second: [Size]) -> Link? {
   var between = List<Link>()
   for x in first {
     for y in second {
@@ -100,6 +100,14 @@ pub fn Library.steps(self, marks: [Mark]) -> List<Step> {
     groups[best.first] = (groups[best.first] + absorbed).sorted()
     steps.push(Step { groups, link: best.link, runner_up: ranking.get(1)?.link })
   }
+}
+
+pub fn Step.group_of(self, paper: Size) -> List<Size> {
+  @groups.first_where(group => group.has(paper)) else panic("every paper is in a group")
+}
+
+pub fn Library.blocked_link(self, step: Step, mark: Mark) -> Link? {
+  @best_link(step.group_of(mark.a), step.group_of(mark.b))
 }
 
 // Up to four marks, on any of the papers.

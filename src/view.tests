@@ -52,7 +52,7 @@ fn side_panels(screen: Str) -> List<Text> {
   for line in screen.lines()[1..20] {
     var text = ""
     for char in line.char_list()[list_width..] {
-      if char is not '\u{2500}'..='\u{257f}' { text.push_char(char) }
+      if char is not '\u{2500}'..='\u{2570}' { text.push_char(char) }
     }
 
     if not text.is_blank() { lines.push(text.trim()) }
@@ -162,6 +162,17 @@ test "a new mark keeps the earlier ones" {
   shown = screen_after("{three_marks}e")
   expect marked_pairs(shown) == ["P08 ≠ P12", "P04 ≠ P09", "P01 ≠ P02"]
   expect shown.contains("16 papers in 7 profiles")
+}
+
+test "each mark is listed with the link that it blocks at this step" {
+  expect listed_marks(screen_after("{three_marks}{mark("P15", "P16")}e")) == [
+    "P15 ≠ P16",
+    "P08 ≠ P12 blocks P08 ╳72╳ P12",
+    "P04 ≠ P09 blocks P04 ╳61╳ P09",
+    "P01 ≠ P02 blocks P10 ╳44╳ P11",
+  ]
+  expect listed_marks(screen_after("{three_marks}s"))
+    == ["P08 ≠ P12 blocks P08 ╳72╳ P12", "P04 ≠ P09 blocks P04 ╳61╳ P09", "P01 ≠ P02"]
 }
 
 test "taking one mark away keeps the others" {
