@@ -148,6 +148,8 @@ pub fn History.profiles_at(self, step: Size) -> List<List<Size>> {
     result.sum(profile => profile.count(member => member == paper)) == 1
   }
 
+  claim every paper in 0..@links.paper_count { result.any(profile => profile.has(paper)) }
+
   // A profile holds just the papers that the merges have put together.
   claim every profile in result {
     not profile.is_empty() and every a in profile {

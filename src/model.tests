@@ -102,6 +102,10 @@ pub fn Library.steps(self, marks: [Mark]) -> List<Step> {
   }
 }
 
+pub fn Library.final_groups(self, marks: [Mark]) -> List<List<Size>> {
+  @steps(marks).last()?.groups else panic("there's always a first step")
+}
+
 pub fn Step.group_of(self, paper: Size) -> List<Size> {
   @groups.first_where(group => group.has(paper)) else panic("every paper is in a group")
 }
