@@ -1,5 +1,5 @@
 // What there is to see at one step. It's worked out when the step changes, and not for each frame.
-import ./history { History, Merge }
+import ./history { History, Merge, are_together }
 import ./links { Link }
 
 // Where a paper comes in its profile.
@@ -20,20 +20,96 @@ pub data Scene {
 }
 
 pub fn Scene.at(history: History, step: Size) -> Scene {
-  merge: Merge? = if step == 0 { none } else { history.merges[step - 1] }
-  profile_before = history.assignment_at(max(step - 1, 0))
-  profiles = history.profiles_at(step)
-  var rows = List<Row>()
-  for profile in profiles {
-    for at, paper in profile {
-      side = side_of(profile_before[paper], merge)
-      rows.push(Row { paper, place: place_of(at, profile.size), side })
+  require step <= history.merges.size
+  claim result.step == step and result.blocked_links == history.blocked_links(step)
+  claim if step == 0 {
+    result.merge is none and result.runner_up is none
+  } else {
+    result.merge == history.merges[step - 1] and result.runner_up == history.runner_up(step)
+  }
+
+  // Each paper has exactly one row.
+  claim every paper in 0..history.links.paper_count {
+    result.rows.count(row => row.paper == paper) == 1
+  }
+
+  // No bracket goes around papers that the merges haven't put together.
+  claim every first, top in result.rows {
+    every last, bottom in result.rows {
+      if is_bracketed(result.rows, first, last) {
+        are_together(history.merges[..step], top.paper, bottom.paper)
+      }
     }
   }
 
+  merge: Merge? = if step == 0 { none } else { history.merges[step - 1] }
+  profile_before = history.assignment_at(max(step - 1, 0))
+  profiles = history.profiles_at(step)
+  rows = rows_of(profiles, profile_before, merge)
+  prove every paper in 0..history.links.paper_count { rows.count(row => row.paper == paper) == 1 }
   runner_up = if step == 0 { none } else { history.runner_up(step) }
   blocked_links = history.blocked_links(step)
   Scene { step, profile_count: profiles.size, rows, merge, runner_up, blocked_links }
+}
+
+// No profile ends between these two rows.
+pub spec fn is_bracketed(rows: [Row], first: Size, last: Size) -> Bool {
+  first <= last < rows.size and every at in first..last { rows[at].place is :first | :middle }
+}
+
+fn rows_of(profiles: [List<Size>], profile_before: [Size], merge: Merge?) -> List<Row> {
+  claim every paper in 0..profile_before.size {
+    result.count(row => row.paper == paper)
+      == profiles.sum(profile => profile.count(member => member == paper))
+  }
+
+  claim every first, top in result {
+    every last, bottom in result {
+      if is_bracketed(result, first, last) {
+        profiles.any(profile => profile.has(top.paper) and profile.has(bottom.paper))
+      }
+    }
+  }
+
+  var rows = List<Row>()
+  for done, profile in profiles {
+    invariant every paper in 0..profile_before.size {
+      rows.count(row => row.paper == paper)
+        == profiles[..done].sum(members => members.count(member => member == paper))
+    }
+
+    invariant if rows.last() is some(row) { row.place is :alone | :last }
+    invariant every first, top in rows {
+      every last, bottom in rows {
+        if is_bracketed(rows, first, last) {
+          profiles.any(members => members.has(top.paper) and members.has(bottom.paper))
+        }
+      }
+    }
+
+    rows.append(profile_rows(profile, profile_before, merge))
+  }
+
+  rows
+}
+
+fn profile_rows(profile: [Size], profile_before: [Size], merge: Merge?) -> List<Row> {
+  claim result.size == profile.size
+  claim every at, row in result {
+    row.paper == profile[at] and row.place == place_of(at, profile.size)
+  }
+
+  claim every paper in 0..profile_before.size {
+    result.count(row => row.paper == paper) == profile.count(member => member == paper)
+  }
+
+  var rows = List<Row>()
+  for at, paper in profile {
+    side = side_of(profile_before[paper], merge)
+    rows.push(Row { paper, place: place_of(at, profile.size), side })
+  }
+
+  rows
 }
 
 pub fn Scene.row_of(self, paper: Size) -> Size {
