@@ -1,7 +1,7 @@
 // The curator's session, and what she can do in it. This module knows nothing about the screen.
 import unicode
 import ./chain { Hop }
-import ./history { History, Mark }
+import ./history { History, Mark, are_together }
 import ./links { Links }
 import ./papers { Paper }
 import ./scene { Scene }
@@ -21,16 +21,22 @@ pub type App {
   pub dialog: Dialog = :closed,
   pub query: Text = "",
 }
+  // The merges are those of these papers, and the scene is never out of date.
+  claim @history.links.value == Links.among(@papers.value)
+  claim @scene.step <= @history.merges.size
+    and @scene.value == Scene.at(@history.value, @scene.step)
+
+  // No mark is there twice, so taking the latest away leaves all the others.
   claim every mark in @history.marks { @history.marks.count_of(mark) == 1 }
 
-  // Nothing but these two commands can add a mark or lose one.
-  claim every method except [toggle_mark, undo_mark, remove_mark, use_marks] {
+  // Only two commands, with their helpers, can add a mark or lose one.
+  claim every method except [toggle_mark, undo_mark, remove_mark, use_marks, set_scene] {
     @history.marks == old @history.marks
   }
 
 pub fn App.new(take papers: List<Paper>) -> App {
   require not papers.is_empty()
-  claim result.history.marks.is_empty()
+  claim identical(result.papers.value, old papers) and result.history.marks.is_empty()
 
   history = History(Frozen.of(Links.among(papers)), [])
   scene = Scene.at(history, 0)
@@ -45,8 +51,19 @@ pub fn App.select_row(edit self, row: Size) { @selected_row = row }
 
 // The selection moves to the merge, which keeps that in view in a long list.
 pub fn App.go_to(edit self, step: Size) {
+  claim @scene.step == step
+
+  @set_scene(@history, step)
+}
+
+// The history and its scene change together, so that neither is ever out of date.
+fn App.set_scene(edit self, take history: Frozen<History>, step: Size) {
+  proved require history.links == @history.links
+  proved require every mark in history.marks { history.marks.count_of(mark) == 1 }
+
   selected = @selected_paper()
-  @scene = Frozen.of(Scene.at(@history.value, step))
+  @scene = Frozen.of(Scene.at(history.value, step))
+  @history = history
   @selected_row = @scene.row_of(@scene.merge?.link.b else selected)
 }
 
@@ -103,6 +120,14 @@ const pick_first = "Pick two papers first, with ↑ ↓ and Space."
 
 // Goes to the merge that joined the two picked papers.
 pub fn App.jump(edit self) {
+  claim if old @picks is [a, b] and are_together(@history.merges, a, b) {
+    @scene.step >= 1
+      and are_together(@history.merges[..@scene.step], a, b)
+      and not are_together(@history.merges[..@scene.step - 1], a, b)
+  } else {
+    @scene.step == old @scene.step
+  }
+
   [a, b] = copy @picks else {
     @notice = pick_first
     return
@@ -167,13 +192,14 @@ fn App.use_marks(edit self, take marks: List<Mark>) {
   proved require every mark in marks { marks.count_of(mark) == 1 }
   claim @history.marks == old marks
 
-  before = replace(edit @history, Frozen.of(History(@history.links, marks)))
+  history = History(@history.links, marks)
   var agreed = 0
-  while agreed < @last_step() and before.merges.get(agreed) == @history.merges[agreed] {
+  while agreed < history.merges.size and @history.merges.get(agreed) == history.merges[agreed] {
     agreed += 1
   }
 
-  @go_to(if before.merges == @history.merges { @scene.step } else { agreed })
+  step = if history.merges == @history.merges { @scene.step } else { agreed }
+  @set_scene(Frozen.of(history), step)
   @trace_chain()
 }
 
