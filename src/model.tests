@@ -7,7 +7,7 @@ import ./links { Link }
 type Choice = Int where 0 <= it <= 3
 type YearChoice = Int where 0 <= it <= 5
 
-pub type Sketch { name: Choice, coauthors: [Bool; 4], institution: Choice, year: YearChoice }
+pub data Sketch { name: Choice, coauthors: [Bool; 4], institution: Choice, year: YearChoice }
 
 const names = ["W. Chen", "Wei Chen", "Wen Chen", "W. Roy"]
 const people = ["Al Roy", "Bo Li", "Cy Ng", "Di Fox"]

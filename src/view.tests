@@ -1,21 +1,4 @@
-// A Session runs the view with no terminal.
-import ./papers
-
-const right = "\x1b[C"
-const left = "\x1b[D"
-const down = "\x1b[B"
-
-type Screen { app: App, session: ui.Session }
-
-fn Screen.new(records: Str = papers.sample, size: (Int, Int) = (80, 24)) -> Screen {
-  Screen { app: App(papers.read(records)), session: ui.Session.new(size) }
-}
-
-// Returns the text on the screen after these keys are typed.
-fn Screen.press(edit self, keys: Str) -> Text {
-  @session.send_keys(keys)
-  @session.render((edit provider) => with ui.View = edit provider { show(edit @app) }).text()
-}
+import ./screen { Screen, down, left, listed_marks, right, side_panels }
 
 fn screen_after(keys: Str) -> Text {
   var screen = Screen()
@@ -42,23 +25,6 @@ test "the selected paper is shown with its title and coauthors" {
 test "a wide terminal has room for the titles" {
   var screen = Screen(size: (160, 24))
   expect screen.press("").contains("Dust around young stars")
-}
-
-const list_width = 44
-
-// The text of the panels beside the list, without borders or blank lines.
-fn side_panels(screen: Str) -> List<Text> {
-  var lines = List<Text>()
-  for line in screen.lines()[1..20] {
-    var text = ""
-    for char in line.char_list()[list_width..] {
-      if char is not '\u{2500}'..='\u{2570}' { text.push_char(char) }
-    }
-
-    if not text.is_blank() { lines.push(text.trim()) }
-  }
-
-  lines
 }
 
 test "a merge is shown with its evidence, and so is its runner-up" {
@@ -148,12 +114,7 @@ fn mark(a: Str, b: Str) -> Text { "/{a}\r /{b}\r d" }
 // Each of these parts a different profile.
 const three_marks = mark("P01", "P02") + mark("P04", "P09") + mark("P08", "P12")
 
-// The lines in the list of marks, from the top.
-fn listed_marks(screen: Str) -> List<Text> {
-  side_panels(screen).filter(line => line.contains("≠"))
-}
-
-// The same, without the links that they block.
+// The listed marks, without the links that they block.
 fn marked_pairs(screen: Str) -> List<Text> {
   listed_marks(screen).map(line => line.cut_text(" blocks").0)
 }
@@ -193,15 +154,6 @@ test "a mark needs two picks" { expect screen_after(" d").contains("Pick two pap
 test "a mark can undo the only merge" {
   var screen = Screen("name,coauthors,institution,year\n" + "Al Roy,Bo Li,,\n".repeat(2))
   expect screen.press("{pick_both}ed").contains("Step 0 of 0")
-}
-
-fn Screen.wait(edit self, beats: Size) -> Text {
-  for _ in 0..beats {
-    @session.advance(replay_beat)
-    _ = @press("")
-  }
-
-  @press("")
 }
 
 test "a replay runs from the start to the corrected profiles" {
