@@ -59,7 +59,10 @@ fn could_match(a: Str, b: Str) -> Bool {
   a == b or is_initial(a) and b.starts_with(a) or is_initial(b) and a.starts_with(b)
 }
 
-// In a script without capitals, such as Chinese, one character can be a whole name.
+// One letter, with any accents that follow it. In a script without capitals, such as Chinese, one
+// character can be a whole name.
 fn is_initial(name: Str) -> Bool {
-  name.char_count() == 1 and name.chars.all(c => unicode.is_lower(c))
+  // This runs for every two namesakes, and counting graphemes is slow.
+  if name.is_ascii() { return name.size == 1 and name[0].is_letter() }
+  unicode.grapheme_count(name) == 1 and name.chars.any(c => unicode.is_lower(c))
 }

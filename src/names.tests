@@ -27,6 +27,13 @@ test "initials and missing given names are only compatible" {
   expect compare("É. Roux", "Émile Roux") == :compatible
 }
 
+test "an initial is one letter, even if its lower case takes two characters" {
+  // Unicode has no single character for a lowered İ, or for an O with both of these accents.
+  (initial, full) = each(("İ.", "İpek"), ("Ọ\u{300}.", "Ọ\u{300}la"))
+  expect compare("{initial} Kaya", "{each(initial, full)} Kaya") == :compatible
+  expect compare("{initial} Kaya", "Ada Kaya") == :conflicting
+}
+
 test "other given names and other surnames conflict" {
   expect compare("Wei Chen", each("Wen Chen", "L. Chen", "Weiming Chen", "Wei Cheng"))
     == :conflicting
