@@ -40,6 +40,23 @@ pub fn Name.key(self) -> Text { "{@surname},{@given.join("")}" }
 pub fn agreement(a: Name, b: Name) -> Agreement {
   claim if a.surname != b.surname { result == :conflicting }
 
+  // Namesakes conflict only over a given name that both of them have.
+  claim if a.surname == b.surname and result == :conflicting {
+    any at in 0..min(a.given.size, b.given.size) { clash(a.given[at], b.given[at]) }
+  }
+
+  // And such a clash is overlooked only if it's the same name with other breaks, as Wei-Ming is.
+  claim if result != :conflicting and a.key() != b.key() {
+    every at in 0..min(a.given.size, b.given.size) { not clash(a.given[at], b.given[at]) }
+  }
+
+  // Initials alone never earn the points for a full name.
+  claim if result == :same {
+    a.key() == b.key()
+      and not a.given.all(name => is_initial(name))
+      and not b.given.all(name => is_initial(name))
+  }
+
   if a.surname != b.surname { return :conflicting }
   if a.given == b.given or a.given.size != b.given.size and a.key() == b.key() {
     return if a.is_spelled_out() and b.is_spelled_out() { :same } else { :compatible }
@@ -51,6 +68,11 @@ pub fn agreement(a: Name, b: Name) -> Agreement {
   }
 
   :compatible
+}
+
+// Two given names differ, and neither is the other's initial.
+spec fn clash(a: Str, b: Str) -> Bool {
+  a != b and not (is_initial(a) and b.starts_with(a)) and not (is_initial(b) and a.starts_with(b))
 }
 
 fn Name.is_spelled_out(self) -> Bool { @given.any(name => not is_initial(name)) }
