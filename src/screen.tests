@@ -1,5 +1,6 @@
 // Runs the view with no terminal, and reads its screen back as the curator would.
 import extra/term_ui as ui
+import extra/tui { Frame }
 import ./app { App }
 import ./papers
 import ./view
@@ -14,11 +15,13 @@ pub fn Screen.new(records: Str = papers.sample, size: (Int, Int) = (80, 24)) -> 
   Screen { app: App(papers.read(records)), session: ui.Session.new(size) }
 }
 
-// Returns the text on the screen after these keys are typed.
-pub fn Screen.press(edit self, keys: Str) -> Text {
+pub fn Screen.frame_after(edit self, keys: Str) -> Frame {
   @session.send_keys(keys)
-  @session.render((edit provider) => with ui.View = edit provider { view.show(edit @app) }).text()
+  @session.render((edit provider) => with ui.View = edit provider { view.show(edit @app) })
 }
+
+// Returns the text on the screen after these keys are typed.
+pub fn Screen.press(edit self, keys: Str) -> Text { @frame_after(keys).text() }
 
 // Twenty of these are the seven seconds that a replay may take.
 const beat = 350ms

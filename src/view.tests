@@ -22,6 +22,40 @@ test "the selected paper is shown with its title and coauthors" {
     .contains("P02 Short signatures from lattices with Priya Nair; Lars Holm")
 }
 
+test "a row has its paper's id, name, year and institution, and a dot if it's picked" {
+  shown = screen_after("{down} ")
+  expect shown.contains("·  P01 Wei Chen   2009 Skerry Marine")
+  expect shown.contains("·● P02 Wen Chen   2010 Kestrel Tech") and shown.count("●") == 1
+}
+
+// The ids in the list of papers that are drawn in this color.
+fn ids_in_color(frame: Frame, color: tui.Color) -> List<Text> {
+  frame.runs()[3..19].filter_map(row => {
+    run = try row.first_where(run => run.text.contains("P"))
+    if run.style.color != color { return none }
+    id = try run.text.words().first_where(word => word.starts_with("P"))
+    "{id}"
+  })
+}
+
+test "the two profiles that a step merges have a color each" {
+  var screen = Screen()
+  frame = screen.frame_after("e")
+  expect ids_in_color(frame, :cyan) == ["P04", "P09"] and ids_in_color(frame, :magenta) == ["P16"]
+}
+
+test "the selection follows the merge, and otherwise stays on its paper" {
+  expect screen_after("e").contains("P16 Weights and measures")
+  expect screen_after("es").contains("P16 Weights and measures")
+}
+
+test "the heading has a bar for each merge, or for those around this step" {
+  expect screen_after("").lines()[0].trim().ends_with("of 12  █▇▇▆▆▆▅▅▅▄▄▄")
+  var screen = Screen(size: (47, 24))  // That leaves room for six.
+  expect screen.press("").lines()[0].trim().ends_with("of 12  █▇▇▆▆▆")
+  expect screen.press("e").lines()[0].trim().ends_with("of 12  █▇▇▆▅▅")
+}
+
 test "a wide terminal has room for the titles" {
   var screen = Screen(size: (160, 24))
   expect screen.press("").contains("Dust around young stars")
@@ -78,6 +112,11 @@ test "a third pick replaces the oldest" {
   expect screen_after("{pick_both}{down.repeat(3)} j").contains("Merge 2 joined P02 and P05.")
 }
 
+test "picking a paper again drops that one" {
+  expect screen_after("{pick_both} ").contains("P01 is picked. Pick another.")
+  expect screen_after("{pick_both}/P01\r ").contains("P02 is picked. Pick another.")
+}
+
 test "a notice lasts until the next key" {
   expect not screen_after("j{down}").contains("Pick two papers first")
 }
@@ -120,6 +159,8 @@ fn marked_pairs(screen: Str) -> List<Text> {
 }
 
 test "a new mark keeps the earlier ones" {
+  expect screen_after(three_marks)
+    .contains("P08 and P12 are by different people. Merge 5 is undone.")
   shown = screen_after("{three_marks}e")
   expect marked_pairs(shown) == ["P08 ≠ P12", "P04 ≠ P09", "P01 ≠ P02"]
   expect shown.contains("16 papers in 7 profiles")
@@ -202,6 +243,12 @@ test "a search that finds nothing says so, and its letters aren't commands" {
   expect screen.press("/quiz e\r").contains("No paper mentions quiz e.")
   expect screen.app.scene.step == 0 and not screen.session.has_quit()
   expect screen_after(each("n", "/\r")).contains("Press / and type")
+}
+
+test "Esc gives up a search" {
+  var screen = Screen()
+  expect screen.press("/kelp").contains("Find a paper")
+  expect screen.press("\x1b") == screen_after("")
 }
 
 test "the help fits the screen, and closes" {
