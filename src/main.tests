@@ -57,6 +57,24 @@ test "a bad record is reported before the screen is taken" {
   expect Log.lines == ["samename: line 2: the year soon isn't a number from 0 to 9999"]
 }
 
+test "each kind of bad file has its own message" {
+  run_as_written()
+  header = "id,name,coauthors,institution,year\n"
+  (contents, message) = each(
+    ("name,coauthors,year\n", "the first line has no column called institution"),
+    (header, "there are no papers"),
+    ("{header}a,Roy,,,\nb,.,,,\n", "line 3: the name . has no surname"),
+    ("{header}a,Roy,,,\na,Li,,,\n", "line 3: an earlier paper also has the id a"),
+  )
+  give_file(contents)
+  expect main() == 1 and Log.lines == ["samename: {message}"]
+}
+
+test "a second file is refused" {
+  Env.arguments = ["papers.csv", "more.csv"]
+  expect main() == 2
+}
+
 test "a missing file is reported" {
   run_as_written()
   Env.arguments = ["papers.csv"]

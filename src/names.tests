@@ -37,6 +37,8 @@ test "an initial is one letter, even if its lower case takes two characters" {
 test "other given names and other surnames conflict" {
   expect compare("Wei Chen", each("Wen Chen", "L. Chen", "Weiming Chen", "Wei Cheng"))
     == :conflicting
+  expect compare("Émile Roux", each("Emile Roux", "E. Roux", "Émile Róux")) == :conflicting
+  expect compare("Wei-Ming J. Chen", "Weiming Chen") == :conflicting
   expect compare("Wei M. Chen", "Wei L. Chen") == :conflicting
   expect compare("Al Chen", "A. L. Chen") == :compatible
 }

@@ -16,6 +16,11 @@ test "columns may come in any order and case, and ids and titles are optional" {
   expect paper.author.surname == "chen" and paper.institution?.key == "a b"
 }
 
+test "a paper with no id is called by its row, and not by its line" {
+  papers = read("\u{feff}id,title,{header},\"Two\nlines\",Chen,,,\n\nb,,Roy,,,\n,,Li,,,\n")
+  expect papers.map(paper => paper.id) == ["#1", "b", "#3"]
+}
+
 test "only the name has to be filled in" {
   paper = read("{header}Chen, ; , , \n")[0]
   expect paper.coauthors.is_empty() and paper.institution is none and paper.year is none
