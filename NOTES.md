@@ -6,6 +6,9 @@
 - **How similar are two groups?** The spec doesn't say. They score what their most similar two
   papers score, so every merge rests on a single link that the curator can be shown.
 - **Should marks outlast a run?** The spec only loads records, so no file is written.
+- **Should a coauthor who could be the author count?** Only the author's own name is ignored. So two
+  papers by Wei Chen that both list "W. Chen" are linked, which is right if that's Wen, and wrong if
+  a whole author list was pasted in. Likewise "N/A" or "-" counts as an institution or a coauthor.
 
 ## Rules that must always hold
 1. Each paper's author entry is in exactly one profile at every step.
@@ -14,6 +17,8 @@
 4. The runner-up is the best other merge that was permitted at that step.
 5. A jump lands on the very merge that joined my two papers.
 6. Sharing a name is never enough to link two papers, and different surnames are never linked.
+7. A mark stays in force until I take that very mark away.
+8. Two papers whose names don't conflict are always linked if they have the points.
 
 ## Other rules that a user would notice
 - Of links with equal scores, the one whose later paper is first in the file goes first, and then
@@ -21,9 +26,11 @@
 - A surname is the last word of a name, or all that's before its comma. So write "van der Berg, Jo".
 - Names and institutions are compared without case or spacing, but accents count.
 - Given names conflict unless they're equal, or one is the other's initial, or one is left out.
-  Wei-Ming and Weiming are the same. A chain can still bridge a conflict, as W. does Wei and Wen.
-- Coauthors match only by their whole names, so A. Roy isn't Al Roy. One who has the author's own
-  name is ignored.
+  They're compared one at a time, and a hyphen parts them. Wei-Ming Chen and Weiming Chen are the
+  same name, but Wei-Ming J. Chen and Weiming Chen conflict. A chain can still bridge a conflict, as
+  W. does Wei and Wen.
+- Coauthors match only by their whole names, so A. Roy isn't Al Roy, though A. L. Roy is. One who
+  has the author's own name is ignored.
 - A blank institution or year matches nothing. A year is from 0 to 9999.
 - A paper with no id is called #1, #2 and so on, by its row. Two papers can't have one id.
 - One bad record refuses the whole file, with its line and exit code 1. So does a file of no papers.

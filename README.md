@@ -42,14 +42,37 @@ that are all linked to each other take about 200 MB.
 
 ## What's proved
 These hold for any papers and any marks:
-- Each paper is in exactly one profile at every step.
-- Papers marked as by different people are never in one profile, even through a chain of merges.
-- The highest-scoring permitted merge always goes first, and merging goes on until none is left. No
-  link between two papers is missed or invented.
-- The runner-up is the best other merge that was permitted, and there is one whenever there can be.
-- The step that's found for a jump is the first at which the two papers share a profile.
+- Each paper is in exactly one profile at every step, and has exactly one row in the list.
+- Papers marked as by different people are never in one profile, even through a chain of merges. No
+  bracket in the list goes around papers from two profiles.
+- The highest-scoring permitted merge always goes first, and merging goes on until none is left.
+- Two papers are linked just when their names don't conflict and they have 40 points by the table
+  above, and the link has those points. No such link is missed, and no other is invented.
 - Two papers are never linked unless they share a surname, and a coauthor or an institution too.
+- Names with one surname conflict only over a given name that both have, and initials alone never
+  count as a full name.
+- The runner-up is the best other merge that was permitted, and there is one whenever there can be.
+- A jump goes to the first step at which the two picked papers share a profile. If there's none, the
+  step doesn't change.
+- Marking two papers adds just that mark, or takes just that one away. Undo takes away just the
+  latest, and no other command changes the marks.
+- The rows, merge, runner-up and blocked links that the screen is drawn from are always those of the
+  current step and the current marks.
+- The link that a mark blocks is the strongest between its two papers' profiles.
+- The profiles chosen for the summary are just the final ones that hold a marked paper.
 
-The rest is only tested: reading records, matching names, the points in the table, the order of
-ties, the chain, the blocked links, and the keys, screen and printed summary that present all of
-this. The merges are also compared with a plain model on generated records.
+The proofs begin at the records as they were read, and stop at the values that are drawn or printed.
+So these are only tested:
+- Reading the file, splitting a name, what counts as an initial, which spellings are the same name
+  or institution, and leaving the author out of the coauthors. Names that are the same in full get
+  25 points and not 15, but that's only tested too.
+- The order of ties, the chain between two picks, and the step that a mark or a replay goes to.
+- That a profile is never split over two brackets, and the colors of a merge's two sides.
+- Which command each key runs, which papers are picked, finding a paper, and all the text of the
+  screen and the summary.
+
+A plain model, which scores papers by itself and keeps its own list of the curator's marks, is
+compared with the merges, the summary and the screen, on generated records and keys.
+
+It isn't proved that the program never panics. That a step, a row or a marked paper exists is checked
+at run time, and a key that failed such a check would be undone.
