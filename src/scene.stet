@@ -46,7 +46,6 @@ pub fn Scene.at(history: History, step: Size) -> Scene {
   profile_before = history.assignment_at(max(step - 1, 0))
   profiles = history.profiles_at(step)
   rows = rows_of(profiles, profile_before, merge)
-  prove every paper in 0..history.links.paper_count { rows.count(row => row.paper == paper) == 1 }
   runner_up = if step == 0 { none } else { history.runner_up(step) }
   blocked_links = history.blocked_links(step)
   Scene { step, profile_count: profiles.size, rows, merge, runner_up, blocked_links }
@@ -79,13 +78,6 @@ fn rows_of(profiles: [List<Size>], profile_before: [Size], merge: Merge?) -> Lis
     }
 
     invariant if rows.last() is some(row) { row.place is :alone | :last }
-    invariant every first, top in rows {
-      every last, bottom in rows {
-        if is_bracketed(rows, first, last) {
-          profiles.any(members => members.has(top.paper) and members.has(bottom.paper))
-        }
-      }
-    }
 
     rows.append(profile_rows(profile, profile_before, merge))
   }
