@@ -49,8 +49,8 @@ These hold for any papers and any marks:
 - Two papers are linked just when their names don't conflict and they have 40 points by the table
   above, and the link has those points. No such link is missed, and no other is invented.
 - Two papers are never linked unless they share a surname, and a coauthor or an institution too.
-- Names with one surname conflict only over a given name that both have, and initials alone never
-  count as a full name.
+- Names with one surname conflict only if two of their given names differ, and neither is the
+  other's initial. Initials alone never count as a full name.
 - The runner-up is the best other merge that was permitted, and there is one whenever there can be.
 - A jump goes to the first step at which the two picked papers share a profile. If there's none, the
   step doesn't change.
@@ -74,5 +74,5 @@ So these are only tested:
 A plain model, which scores papers by itself and keeps its own list of the curator's marks, is
 compared with the merges, the summary and the screen, on generated records and keys.
 
-It isn't proved that the program never panics. That a step, a row or a marked paper exists is checked
-at run time, and a key that failed such a check would be undone.
+It isn't proved that the program never panics. That a step, a row or a marked paper exists is
+checked at run time, and a key that failed such a check would be undone.
