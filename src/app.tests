@@ -118,11 +118,13 @@ test "the screen follows the marks that the curator made" (
   sketches: List<Sketch>,
   actions: Actions,
 ) {
+  set_time_limit(120s)  // Each action draws the whole screen several times.
   play(sketches, actions)
 }
 
 // Drawn sessions are often short, so this one starts with ten namesakes and three marks.
 test "the screen follows the marks when there are several already" (actions: Actions) {
+  set_time_limit(120s)
   sketches = List.filled_by(9, at => Sketch {
     name: at % 3,
     coauthors: [at < 4, at % 2 == 0, at > 5, at % 3 == 1],
