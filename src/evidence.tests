@@ -53,3 +53,9 @@ test "no evidence makes up for names that conflict" {
   rest = "Al Roy; Bo Li,Alder,2010"
   expect score("Wei Chen,{rest}", "{each("Wen Chen", "Wei Cheng")},{rest}") is none
 }
+
+test "Paul A. Smith isn't Paula Smith, as an author or as a coauthor" {
+  expect score("Paul A. Smith,,Alder,2010", "Paula Smith,,Alder,2010") is none
+  expect score("Wei Chen,Paul A. Smith,,", "Wei Chen,Paula Smith,,") is none
+  expect score("Paul A. Smith,Paula Smith,,", "Paul A. Smith,Paula Smith,,") == 25 + 20
+}
