@@ -43,6 +43,33 @@ test "other given names and other surnames conflict" {
   expect compare("Al Chen", "A. L. Chen") == :compatible
 }
 
+type Letter = u8 where 'a' <= it <= 'z'
+type Letters = List<Letter> where 2 <= it.size <= 8
+
+test "an initial is never taken for a letter of the name beside it" (
+  letters: Letters,
+  letter: Letter,
+) {
+  word = letters.map(byte => "{Char(byte)}").join("")
+  (initial, gap) = (Char(letter), each(" ", ". ", "."))
+  (apart, joined) = each(
+    ("{word} {initial}{gap}", "{word}{initial}"),
+    ("{initial}{gap}{word}", "{initial}{word}"),
+    ("{word} {initial}{gap}{word}", "{word}{initial}{word}"),
+  )
+  (a, b) = (name(each("{apart} Roy", "Roy, {apart}")), name("{joined} Roy"))
+  expect agreement(a, b) != :same and a.key() != b.key()
+}
+
+test "a letter that's joined by a hyphen is part of the name" {
+  (a, b) = each(("Min-A Kim", "Mina Kim"), ("I-Chen Wu", "Wu, Ichen"))
+  expect compare(a, b) == :same and name(a).key() == name(b).key()
+}
+
+test "initials have one key however they're set apart" {
+  expect name("{each("J.P.", "J P", "J.-P.", "J-P", "JP")} Roy").key() == name("J. P. Roy").key()
+}
+
 test "agreement doesn't depend on which name is first" {
   givens = ["", "W.", "Wei", "Wen", "W. M.", "Wei Ming", "Weiming", "W. E. I."]
   (a, b) = ("{each(givens)} Chen", "{each(givens)} Chen")
