@@ -29,6 +29,8 @@
   They're compared one at a time, and a hyphen parts them. Wei-Ming Chen and Weiming Chen are the
   same name, but Wei-Ming J. Chen and Weiming Chen conflict. A chain can still bridge a conflict, as
   W. does Wei and Wen.
+- An initial is never part of the name beside it, so Paul A. Smith isn't Paula Smith. A letter that's
+  joined by a hyphen is, so Min-A Kim is Mina Kim.
 - Coauthors match only by their whole names, so A. Roy isn't Al Roy, though A. L. Roy is. One who
   has the author's own name is ignored.
 - A blank institution or year matches nothing. A year is from 0 to 9999.

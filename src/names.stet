@@ -1,8 +1,13 @@
 // People's names, and how far two of them agree.
 import unicode
 
-// `surname` and `given` are in a form that ignores case, dots and spacing.
-pub data Name { written: Text, surname: Text, given: List<Text> }
+// All but `written` are in a form that ignores case, dots and spacing.
+pub data Name {
+  written: Text,
+  surname: Text,
+  given: List<Text>,
+  key: Text,  // the same for two names that are the same, however each was written
+}
 
 pub type Agreement =
   | same        // the same surname, and the same given names in full
@@ -12,30 +17,35 @@ pub type Agreement =
 // Reads "Wei Chen", "W. Chen" or "Chen, Wei". Returns none if there's no surname.
 pub fn Name.read(text: Str) -> Name? {
   written = unicode.trim(text)
-  key = unicode.name_key(written)
-  (before_comma, after_comma) = key.cut(',')
-  words = unicode
-    .split_where(before_comma, c => c == '.' or c.is_space())
-    .filter(word => not word.is_empty())
+  folded = unicode.name_key(written)
+  (before_comma, after_comma) = folded.cut(',')
+  words = words_of(before_comma)
   last_word = try words.last()
-  if after_comma is some(given) {
-    return Name { written, surname: words.join(" "), given: given_names(given) }
-  }
-
-  Name { written, surname: last_word, given: given_names(words[..words.size - 1].join(" ")) }
+  if after_comma is some(given) { return from_parts(written, words.join(" "), words_of(given)) }
+  from_parts(written, last_word, words[..words.size - 1])
 }
 
-fn given_names(text: Str) -> List<Text> {
-  var names = List<Text>()
-  for part in unicode.split_where(text, c => c is '.' | '-' | ',' or c.is_space()) {
-    if not part.is_empty() { names.push(part) }
-  }
-
-  names
+fn words_of(text: Str) -> List<Str> {
+  unicode.split_where(text, c => c is '.' | ',' or c.is_space()).filter(word => not word.is_empty())
 }
 
-// Two names have the same key if they're the same name, however each was written.
-pub fn Name.key(self) -> Text { "{@surname},{@given.join("")}" }
+// The key runs names together, and initials together, but never the one with the other. So Wei Ming
+// is Weiming and J. P. is JP, but Paul A. isn't Paula. A word such as Min-A is all one name.
+fn from_parts(written: Str, surname: Str, given_words: [Str]) -> Name {
+  var given = List<Text>(), key = "{surname},", was_initial = false
+  for word in given_words {
+    letters = word.replace("-", "")
+    if letters.is_empty() { continue }
+    if not given.is_empty() and is_initial(letters) != was_initial { key.push(' ') }
+    key.add(letters)
+    was_initial = is_initial(letters)
+    for part in word.split('-') {
+      if not part.is_empty() { given.push(part) }
+    }
+  }
+
+  Name { written, surname, given, key }
+}
 
 pub fn agreement(a: Name, b: Name) -> Agreement {
   claim if a.surname != b.surname { result == :conflicting }
@@ -46,19 +56,19 @@ pub fn agreement(a: Name, b: Name) -> Agreement {
   }
 
   // And such a clash is overlooked only if it's the same name with other breaks, as Wei-Ming is.
-  claim if result != :conflicting and a.key() != b.key() {
+  claim if result != :conflicting and a.key != b.key {
     every at in 0..min(a.given.size, b.given.size) { not clash(a.given[at], b.given[at]) }
   }
 
   // Initials alone never earn the points for a full name.
   claim if result == :same {
-    a.key() == b.key()
+    a.key == b.key
       and not a.given.all(name => is_initial(name))
       and not b.given.all(name => is_initial(name))
   }
 
   if a.surname != b.surname { return :conflicting }
-  if a.given == b.given or a.given.size != b.given.size and a.key() == b.key() {
+  if a.key == b.key and (a.given == b.given or a.given.size != b.given.size) {
     return if a.is_spelled_out() and b.is_spelled_out() { :same } else { :compatible }
   }
 

@@ -3,10 +3,20 @@ fn name(text: Str) -> Name { Name.read(text) else panic("that's a name") }
 fn compare(a: Str, b: Str) -> Agreement { agreement(name(a), name(b)) }
 
 test "a name is read with its surname last, or before a comma" {
-  expect name(" Wei-Ming  Chen ")
-    == Name { written: "Wei-Ming  Chen", surname: "chen", given: ["wei", "ming"] }
-  expect name("van der Berg, J.P.")
-    == Name { written: "van der Berg, J.P.", surname: "van der berg", given: ["j", "p"] }
+  expect name(" Wei-Ming  Chen ") == Name {
+    written: "Wei-Ming  Chen",
+    surname: "chen",
+    given: ["wei", "ming"],
+    key: "chen,weiming",
+  }
+
+  expect name("van der Berg, J.P.") == Name {
+    written: "van der Berg, J.P.",
+    surname: "van der berg",
+    given: ["j", "p"],
+    key: "van der berg,jp",
+  }
+
   expect name("W.Chen").surname == "chen"
   expect name("Sukarno").given.is_empty()
 }
@@ -58,16 +68,16 @@ test "an initial is never taken for a letter of the name beside it" (
     ("{word} {initial}{gap}{word}", "{word}{initial}{word}"),
   )
   (a, b) = (name(each("{apart} Roy", "Roy, {apart}")), name("{joined} Roy"))
-  expect agreement(a, b) != :same and a.key() != b.key()
+  expect agreement(a, b) != :same and a.key != b.key
 }
 
 test "a letter that's joined by a hyphen is part of the name" {
   (a, b) = each(("Min-A Kim", "Mina Kim"), ("I-Chen Wu", "Wu, Ichen"))
-  expect compare(a, b) == :same and name(a).key() == name(b).key()
+  expect compare(a, b) == :same and name(a).key == name(b).key
 }
 
 test "initials have one key however they're set apart" {
-  expect name("{each("J.P.", "J P", "J.-P.", "J-P", "JP")} Roy").key() == name("J. P. Roy").key()
+  expect name("{each("J.P.", "J P", "J.-P.", "J-P", "JP")} Roy").key == name("J. P. Roy").key
 }
 
 test "agreement doesn't depend on which name is first" {

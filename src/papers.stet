@@ -90,7 +90,7 @@ fn read_coauthors(row: csv.Reader, author: Name) -> Map<Text, Text> {
     coauthor = Name.read(written) else fail Problem.bad_name(row.line, written)
 
     // If a whole author list was pasted in, the name itself mustn't count as a shared coauthor.
-    if coauthor.key() != author.key() { coauthors[coauthor.key()] = coauthor.written }
+    if coauthor.key != author.key { coauthors[coauthor.key] = coauthor.written }
   }
 
   coauthors
