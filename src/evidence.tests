@@ -59,3 +59,12 @@ test "Paul A. Smith isn't Paula Smith, as an author or as a coauthor" {
   expect score("Wei Chen,Paul A. Smith,,", "Wei Chen,Paula Smith,,") is none
   expect score("Paul A. Smith,Paula Smith,,", "Paul A. Smith,Paula Smith,,") == 25 + 20
 }
+
+test "a typeset hyphen or apostrophe, or a Turkish capital, doesn't make another person" {
+  (a, b) = each(
+    ("Wei-Ming Chen", "Wei\u{2010}Ming Chen"),
+    ("Jo O'Neil", "Jo O’Neil"),
+    ("Ali Yılmaz", "ALİ YILMAZ"),
+  )
+  expect score("{a},,Alder,", "{b},,Alder,") == 25 + 20
+}
