@@ -68,3 +68,26 @@ test "a typeset hyphen or apostrophe, or a Turkish capital, doesn't make another
   )
   expect score("{a},,Alder,", "{b},,Alder,") == 25 + 20
 }
+
+// Each row has ways to type one thing.
+const typings: List<List<Text>> = [
+  ["a", "A", "a\u{200b}", "\u{ad}a", "a\u{feff}"],
+  ["é", "É", "e\u{301}", "E\u{200b}\u{301}"],
+  ["i", "I", "İ", "ı", "I\u{307}"],
+  ["ss", "SS", "ß"],
+  ["-", "\u{2010}", "\u{2011}", "–", "—"],
+  ["'", "’", "‘", "ʼ"],
+  [" ", "  ", "\u{a0}", "\u{2009}"],
+]
+
+test "how a record was typed never changes its score" (pieces: List<(u8, u8)>) {
+  var plain = "", typed = ""
+  for (row, way) in pieces.first_items(8) {
+    ways = typings[row % typings.size]
+    plain.add(ways[0])
+    typed.add(ways[way % ways.size])
+  }
+
+  record = "Jo_n Ro_y,Bo_b Le_e,Al_der,"
+  expect score(record.replace("_", plain), record.replace("_", typed)) == 25 + 20 + 20
+}
