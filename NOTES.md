@@ -24,7 +24,8 @@
 - Of links with equal scores, the one whose later paper is first in the file goes first, and then
   the one whose earlier paper is.
 - A surname is the last word of a name, or all that's before its comma. So write "van der Berg, Jo".
-- Names and institutions are compared without case or spacing, but accents count.
+- Names and institutions are compared without case, extra spaces or invisible characters, and all
+  dashes are alike, as are all apostrophes. Accents count, but I, İ, ı and i are one letter.
 - Given names conflict unless they're equal, or one is the other's initial, or one is left out.
   They're compared one at a time, and a hyphen parts them. Wei-Ming Chen and Weiming Chen are the
   same name, but Wei-Ming J. Chen and Weiming Chen conflict. A chain can still bridge a conflict, as

@@ -1,5 +1,6 @@
 // People's names, and how far two of them agree.
 import unicode
+import ./spelling
 
 // All but `written` are in a form that ignores case, dots and spacing.
 pub data Name {
@@ -17,7 +18,7 @@ pub type Agreement =
 // Reads "Wei Chen", "W. Chen" or "Chen, Wei". Returns none if there's no surname.
 pub fn Name.read(text: Str) -> Name? {
   written = unicode.trim(text)
-  folded = unicode.name_key(written)
+  folded = spelling.fold(written)
   (before_comma, after_comma) = folded.cut(',')
   words = words_of(before_comma)
   last_word = try words.last()

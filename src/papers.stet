@@ -2,6 +2,7 @@
 import csv
 import unicode
 import ./names { Name }
+import ./spelling
 
 pub type Year = Int where 0 <= it <= 9999
 
@@ -18,11 +19,11 @@ pub data Paper {
   title: Text,
 }
 
-// Whether the id, name, institution or title contains this text, in any case.
+// Whether the id, name, institution or title contains this text, however it was typed.
 pub fn Paper.mentions(self, text: Str) -> Bool {
-  wanted = unicode.name_key(text)
+  wanted = spelling.fold(text)
   fields: [Str; 4] = [@id, @author.written, @institution?.written else "", @title]
-  fields.any(field => unicode.name_key(field).contains(wanted))
+  fields.any(field => spelling.fold(field).contains(wanted))
 }
 
 pub type Problem =
@@ -86,7 +87,7 @@ fn cell(row: csv.Reader, column: Str) -> Text { unicode.trim(row.get(column) els
 fn read_coauthors(row: csv.Reader, author: Name) -> Map<Text, Text> {
   var coauthors = Map<Text, Text>()
   for written in cell(row, "coauthors").split(';') {
-    if unicode.trim(written).is_empty() { continue }
+    if spelling.fold(written).is_empty() { continue }
     coauthor = Name.read(written) else fail Problem.bad_name(row.line, written)
 
     // If a whole author list was pasted in, the name itself mustn't count as a shared coauthor.
@@ -97,8 +98,8 @@ fn read_coauthors(row: csv.Reader, author: Name) -> Map<Text, Text> {
 }
 
 fn read_institution(written: Str) -> Institution? {
-  if written.is_empty() { return none }
-  Institution { written, key: unicode.words(unicode.name_key(written)).join(" ") }
+  key = unicode.words(spelling.fold(written)).join(" ")
+  if key.is_empty() { none } else { Institution { written, key } }
 }
 
 fn read_year(row: csv.Reader) -> Year? {

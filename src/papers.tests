@@ -31,6 +31,11 @@ test "a coauthor counts once, and the author isn't their own coauthor" {
   expect paper.coauthors.keys() == ["roy,al"]
 }
 
+test "a paper is found however its text was typed" {
+  paper = read("{header}Jo O’Neil,,Alder–Tarn,\n")[0]
+  expect paper.mentions(each("o'neil", "O’NEIL", "alder-tarn")) and not paper.mentions("oneil")
+}
+
 test "a bad record is refused with its line" {
   expect read("{header}Chen,,,2001\n,,,2001\n") fails Problem.bad_name(3, "")
   expect read("{header}Chen,.,,2001\n") fails Problem.bad_name(2, ".")
