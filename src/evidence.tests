@@ -91,3 +91,9 @@ test "how a record was typed never changes its score" (pieces: List<(u8, u8)>) {
   record = "Jo_n Ro_y,Bo_b Le_e,Al_der,"
   expect score(record.replace("_", plain), record.replace("_", typed)) == 25 + 20 + 20
 }
+
+test "namesakes aren't linked by N/A, a dash or et al." {
+  expect score("Wei Chen,,N/A,1950", "Wei Chen,,N/A,2020") is none
+  expect score("Wei Chen,-,Alder,1950", "Wei Chen,-,Tarn,2020") is none
+  expect score("Wei Chen,Al Roy; et al.,Alder,1950", "Wei Chen,Bo Li; et al.,Tarn,2020") is none
+}
