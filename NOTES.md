@@ -8,7 +8,7 @@
 - **Should marks outlast a run?** The spec only loads records, so no file is written.
 - **Should a coauthor who could be the author count?** Only the author's own name is ignored. So two
   papers by Wei Chen that both list "W. Chen" are linked, which is right if that's Wen, and wrong if
-  a whole author list was pasted in. Likewise "N/A" or "-" counts as an institution or a coauthor.
+  a whole author list was pasted in.
 
 ## Rules that must always hold
 1. Each paper's author entry is in exactly one profile at every step.
@@ -35,6 +35,8 @@
 - Coauthors match only by their whole names, so A. Roy isn't Al Roy, though A. L. Roy is. One who
   has the author's own name is ignored.
 - A blank institution or year matches nothing. A year is from 0 to 9999.
+- An institution or a coauthor counts as blank if it has no letter or digit, or is just N/A, NA,
+  none, null, unknown, others or et al. A coauthor with no surname, such as ".", is a bad record.
 - A paper with no id is called #1, #2 and so on, by its row. Two papers can't have one id.
 - One bad record refuses the whole file, with its line and exit code 1. So does a file of no papers.
 - The runner-up is a different pair of profiles, and never a second link between the same two.

@@ -89,6 +89,7 @@ fn read_coauthors(row: csv.Reader, author: Name) -> Map<Text, Text> {
   for written in cell(row, "coauthors").split(';') {
     if spelling.fold(written).is_empty() { continue }
     coauthor = Name.read(written) else fail Problem.bad_name(row.line, written)
+    if spelling.is_placeholder(written) { continue }
 
     // If a whole author list was pasted in, the name itself mustn't count as a shared coauthor.
     if coauthor.key != author.key { coauthors[coauthor.key] = coauthor.written }
@@ -98,8 +99,8 @@ fn read_coauthors(row: csv.Reader, author: Name) -> Map<Text, Text> {
 }
 
 fn read_institution(written: Str) -> Institution? {
-  key = unicode.words(spelling.fold(written)).join(" ")
-  if key.is_empty() { none } else { Institution { written, key } }
+  if spelling.is_placeholder(written) { return none }
+  Institution { written, key: unicode.words(spelling.fold(written)).join(" ") }
 }
 
 fn read_year(row: csv.Reader) -> Year? {

@@ -17,3 +17,15 @@ fn plain_punctuation(char: Char) -> Char {
   if unicode.category(char) == :dash_punctuation { return '-' }
   if char is '’' | '‘' | 'ʼ' { '\'' } else { char }
 }
+
+const placeholders: List<Text> = [
+  "", "n/a", "n.a", "na", "none", "null", "unknown", "et al", "et. al", "others",
+]
+
+// Whether this only stands in for something that's missing, as "-" and "(unknown)" do.
+pub fn is_placeholder(text: Str) -> Bool {
+  folded = fold(text)
+  bare =
+    unicode.trim_where(folded, char => not unicode.is_letter(char) and not unicode.is_digit(char))
+  placeholders.has(unicode.words(bare).join(" "))
+}
