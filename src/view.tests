@@ -238,6 +238,11 @@ test "a whole id wins over one that only begins with it" {
   expect screen.press("/p1\r").contains("P1 One")
 }
 
+test "an id wins over one that differs only in case" {
+  var screen = Screen("id,name,coauthors,institution,year,title\naB,Roy,,,,One\nAb,Roy,,,,Two\n")
+  expect screen.press("/Ab\r").contains("Ab Two")
+}
+
 test "a search that finds nothing says so, and its letters aren't commands" {
   var screen = Screen()
   expect screen.press("/quiz e\r").contains("No paper mentions quiz e.")
