@@ -243,6 +243,17 @@ test "an id wins over one that differs only in case" {
   expect screen.press("/Ab\r").contains("Ab Two")
 }
 
+test "typing a paper's id selects that paper, whatever the other ids are" {
+  alike: List<Text> = ["a", "A", "aa", "aA", "a-1", "a–1", "é", "e\u{301}", "É", "i", "ı", "Roy"]
+  ids = if each(true, false) { alike } else { alike.reversed() }
+  rows = ids.map(id => "{id},Roy,,,\n").join("")
+  var screen = Screen("id,name,coauthors,institution,year\n{rows}")
+  for paper, id in ids {
+    _ = screen.press("/{id}\r")
+    expect screen.app.selected_paper() == paper
+  }
+}
+
 test "a search that finds nothing says so, and its letters aren't commands" {
   var screen = Screen()
   expect screen.press("/quiz e\r").contains("No paper mentions quiz e.")
