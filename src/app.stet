@@ -78,11 +78,9 @@ pub fn App.step_back(edit self) {
 // Selects the paper whose id is the query, so that P1 doesn't find P10, or else the next match.
 pub fn App.find(edit self) {
   id = unicode.trim(@query)
-  if @papers.value.find_where(paper => unicode.equals_no_case(paper.id, id)) is some(paper) {
-    @selected_row = @scene.row_of(paper)
-  } else {
-    @find_next()
-  }
+  found = @papers.value.find_where(paper => paper.id == id)
+    else @papers.value.find_where(paper => unicode.equals_no_case(paper.id, id))
+  if found is some(paper) { @selected_row = @scene.row_of(paper) } else { @find_next() }
 }
 
 // Selects the next paper in the list that mentions the query, going on from the top if need be.
