@@ -26,7 +26,7 @@ fn play(child: exec.Child, steps: [(Str, Str)]) {
 
 fn wait_for(terminal: net.Conn, edit screen: tui.Pane, text: Str) {
   while not screen.frame(0).text().contains(text) {
-    output = tasks.limit_waits(60s, () => terminal.next()) catch _ { none }
+    output = tasks.limit_waits(30s, () => terminal.next()) catch _ { none }
     _ = screen.push(output else panic("it didn't show {text}, but {screen.frame(0).text()}"))
   }
 }
@@ -38,6 +38,13 @@ fn crowded_records() -> Text {
     text.add("P{number},Wei Chen,{if number % 2 == 0 { "Al Roy" } else { "Bo Li" }},Alder,2010\n")
   }
 
+  text
+}
+
+// Half a million papers, with ten by each scholar.
+fn database_records() -> Text {
+  var text = "id,name,coauthors,institution,year\n"
+  for number in 0..500_000 { text.add("P{number},Al Roy{number / 10},,Alder,\n") }
   text
 }
 
@@ -67,4 +74,9 @@ fn main() {
     ("/P2998\r /P2999\r j", "Merge 2999 joined P2998 and P2999."),
     ("dr", "With 1 mark, the merges end in 2 profiles."),
   ])
+
+  io.save("database.csv", database_records())
+  :started(on_database) =
+    exec.start("{program} database.csv", options) else panic("it didn't start")
+  play(on_database, [("", "500,000 papers in 500,000 profiles")])
 }
