@@ -78,5 +78,14 @@ fn main() {
   io.save("database.csv", database_records())
   :started(on_database) =
     exec.start("{program} database.csv", options) else panic("it didn't start")
-  play(on_database, [("", "500,000 papers in 500,000 profiles")])
+  play(on_database, [
+    ("", "500,000 papers in 500,000 profiles"),
+    ("e", "500,000 papers in 50,000 profiles"),
+    ("\x1b[D\x1b[D\x1b[C", "500,000 papers in 50,001 profiles"),
+    ("/nobody\rn", "No paper mentions nobody."),
+    ("/P499990\r /P499999\r j", "Merge 450000 joined P499990 and P499999."),
+    ("d", "Merge 450000 is undone."),
+    ("u", "are no longer marked."),
+    ("s", "500,000 papers in 500,000 profiles"),
+  ])
 }
