@@ -71,17 +71,19 @@ pub fn History.new(take links: Frozen<Links>, take marks: List<Mark>) -> History
   claim result.links == links and result.marks == marks
 
   var merges = List<Merge>(), profile_of = each_alone(links.paper_count)
+  var members: List<List<Size>> = List.filled_by(links.paper_count, paper => [paper])
 
   // Profiles only grow, so a link that's refused once stays refused, and one pass is enough.
   for at, link in links.ranked {
     invariant profile_of.size == links.paper_count and is_assignment(merges, profile_of)
+    invariant lists_members(members, profile_of)
     invariant every step in 0..=merges.size { keeps_apart(marks, merges[..step]) }
     invariant every done in 0..at { not is_permitted(marks, merges, links.ranked[done]) }
 
     if not permits(marks, profile_of, link) { continue }
     (a, b) = (profile_of[link.a], profile_of[link.b])
     merge = Merge { link, kept: min(a, b), absorbed: max(a, b) }
-    apply(merge, edit profile_of)
+    apply(merge, edit profile_of, edit members)
     merges.push(merge)
   }
 
@@ -95,15 +97,29 @@ spec fn is_assignment(merges: [Merge], profile_of: [Size]) -> Bool {
   }
 }
 
-fn apply(merge: Merge, edit profile_of: List<Size>) {
+// `members` has just the papers of each profile.
+spec fn lists_members(members: [List<Size>], profile_of: [Size]) -> Bool {
+  members.size == profile_of.size
+    and (every paper, profile in profile_of {
+      profile < members.size and members[profile].has(paper)
+    })
+    and every profile, papers in members {
+      every paper in papers { paper < profile_of.size and profile_of[paper] == profile }
+    }
+}
+
+// Visits only the papers that move, so that a merge costs no more in a large file than a small one.
+fn apply(merge: Merge, edit profile_of: List<Size>, edit members: List<List<Size>>) {
+  proved require merge.kept < merge.absorbed < members.size, lists_members(members, profile_of)
+  claim lists_members(members, profile_of)
   claim profile_of.size == (old profile_of).size
   claim every paper, before in old profile_of {
     profile_of[paper] == if before == merge.absorbed { merge.kept } else { before }
   }
 
-  for edit profile in profile_of {
-    if profile == merge.absorbed { profile = merge.kept }
-  }
+  moved = replace(edit members[merge.absorbed], [])
+  for paper in moved { profile_of[paper] = merge.kept }
+  members[merge.kept].extend(moved)
 }
 
 fn each_alone(paper_count: Size) -> List<Size> { List.filled_by(paper_count, paper => paper) }
