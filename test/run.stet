@@ -8,13 +8,19 @@ import settings
 import tasks
 import extra/tui
 
+// NOTES.md promises about seven seconds, and this leaves room for a slow machine.
+const replay_limit = 14s
+
 // Types each step's keys, waits until a terminal emulator shows its text, and at last quits.
-fn play(child: exec.Child, steps: [(Str, Str)]) {
+fn play(child: exec.Child, steps: [(Text, Text)]) {
   terminal = Exec.stream(child, :input) else panic("it has no terminal")
   var screen = tui.Pane.new(80, 24, 0)
   for (keys, text) in steps {
+    started = Clock.monotonic()
     terminal.add(keys.bytes)
     wait_for(terminal, edit screen, text)
+    taken = Clock.monotonic() - started
+    if keys == "r" and taken > replay_limit { panic("a replay took {taken}") }
   }
 
   terminal.add("q".bytes)
@@ -39,6 +45,10 @@ fn crowded_records() -> Text {
   }
 
   text
+}
+
+fn marking_step(a: Int, b: Int) -> (Text, Text) {
+  ("/P{a}\r /P{b}\r d", "P{a} and P{b} are by different people.")
 }
 
 // Half a million papers, with ten by each scholar.
@@ -69,11 +79,14 @@ fn main() {
 
   io.save("crowded.csv", crowded_records())
   :started(on_crowd) = exec.start("{program} crowded.csv", options) else panic("it didn't start")
-  play(on_crowd, [
+  var steps: List<(Text, Text)> = [
     ("", "3,000 papers in 3,000 profiles"),
     ("/P2998\r /P2999\r j", "Merge 2999 joined P2998 and P2999."),
     ("dr", "With 1 mark, the merges end in 2 profiles."),
-  ])
+  ]
+  for paper in 2800..2918 by 2 { steps.push(marking_step(paper, paper + 1)) }
+  steps.push(("r", "With 60 marks, the merges end in 2 profiles."))
+  play(on_crowd, steps)
 
   io.save("database.csv", database_records())
   :started(on_database) =
