@@ -2,6 +2,7 @@
 //
 // Step 0 has each paper in a profile of its own, and step n comes after the first n merges. A
 // profile is known by its first paper.
+import cost
 import ./links { Link, Links }
 
 // The curator's word that two papers are by different people.
@@ -266,6 +267,9 @@ pub fn History.blocked_links(self, step: Size) -> List<Link?> {
       }
     }
   }
+
+  // This runs at every step, so more marks mustn't mean more passes over the links.
+  claim cost.steps() <= 20 * (@links.paper_count + @links.ranked.size + @marks.size + step + 1)
 
   profile_of = @assignment_at(step)
   @marks.map(
