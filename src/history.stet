@@ -272,7 +272,46 @@ pub fn History.blocked_links(self, step: Size) -> List<Link?> {
   claim cost.steps() <= 20 * (@links.paper_count + @links.ranked.size + @marks.size + step + 1)
 
   profile_of = @assignment_at(step)
-  @marks.map(
-    mark => @links.ranked.first_where(link => runs_between(profile_of, link, mark.a, mark.b))
-  )
+  prove every mark in @marks { profile_of[mark.a] != profile_of[mark.b] }
+  var is_marked = List.filled(profile_of.size, false)
+  for at, mark in @marks {
+    invariant every done in 0..at {
+      is_marked[profile_of[@marks[done].a]] and is_marked[profile_of[@marks[done].b]]
+    }
+
+    is_marked[profile_of[mark.a]] = true
+    is_marked[profile_of[mark.b]] = true
+  }
+
+  // The first link between two profiles is their strongest.
+  var strongest = Map<(Size, Size), Link>()
+  for at, link in @links.ranked {
+    invariant every done in 0..at {
+      seen = @links.ranked[done]
+      ends = profile_pair(profile_of, seen.a, seen.b)
+      if ends.0 != ends.1 and is_marked[ends.0] and is_marked[ends.1] {
+        strongest.get(ends) is some(found) and seen.score <= found.score
+      }
+    }
+
+    invariant every ends, found in strongest {
+      @links.ranked.has(found) and ends == profile_pair(profile_of, found.a, found.b)
+    }
+
+    invariant every _, found in strongest {
+      every later in at..@links.ranked.size { @links.ranked[later].score <= found.score }
+    }
+
+    pair = profile_pair(profile_of, link.a, link.b)
+    if pair.0 != pair.1 and is_marked[pair.0] and is_marked[pair.1] and not strongest.has(pair) {
+      strongest[pair] = link
+    }
+  }
+
+  @marks.map(mark => strongest.get(profile_pair(profile_of, mark.a, mark.b)))
+}
+
+// The profiles of two papers, the earlier one first.
+fn profile_pair(profile_of: [Size], a: Size, b: Size) -> (Size, Size) {
+  (min(profile_of[a], profile_of[b]), max(profile_of[a], profile_of[b]))
 }
