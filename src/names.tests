@@ -89,3 +89,8 @@ test "agreement doesn't depend on which name is first" {
 test "any text is read or refused" (text: Text) {
   if Name.read(text) is some(found) { expect agreement(found, found) != :conflicting }
 }
+
+test "a name's key has just the letters of its surname and given names" (text: Text) {
+  found = name("Roy, {text}{each("", " Wei-Ming J.")}")
+  expect found.key.replace(" ", "") == "roy,{found.given.join("")}"
+}

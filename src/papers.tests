@@ -52,7 +52,7 @@ test "a file needs its columns and a paper" {
 }
 
 test "any text is read or refused" (text: Text) {
-  papers = read(header + text) catch _ { return }
+  papers = read(header + each(text, "Chen,{text},{text},")) catch _ { return }
   expect not papers.is_empty()
 }
 
