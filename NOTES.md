@@ -8,7 +8,19 @@
 - **Should marks outlast a run?** The spec only loads records, so no file is written.
 - **Should a coauthor who could be the author count?** Only the author's own name is ignored. So two
   papers by Wei Chen that both list "W. Chen" are linked, which is right if that's Wen, and wrong if
-  a whole author list was pasted in.
+  a whole author list was pasted in. Ignoring such a coauthor would lose the real ones.
+- **Should other ways to write a name be understood, or refused?** They're misread with no warning:
+  - "John Smith Jr." has the surname Jr, so it can be linked to "John S. Miller Jr." and not to
+    "John Smith". Likewise "Chen W" has the surname W, and "Al Roy et al." the surname Al.
+  - "JP Smith" is a full name, which conflicts with "John Paul Smith". Case doesn't count, so JP
+    can't be told from a name such as Al.
+  - Coauthors with commas between them, and no semicolons, are one person.
+  - An author called "N/A" or "Anonymous" is a name like any other.
+- **Should Wei-Ming J. Chen match Weiming Chen, and should the coauthor A. L. Roy match Al Roy?**
+  The first two conflict, and the second two match. Parting those would also part J. P. from JP.
+- **Do long ids, such as DOIs, have to fit?** The list cuts an id at 12 columns, so they can all look
+  alike. At 80 columns a merge's two ids are cut too, and so are long names in its evidence. The
+  selected paper's line and the summary have the whole id. More room would cost rows or columns.
 
 ## Rules that must always hold
 1. Each paper's author entry is in exactly one profile at every step.

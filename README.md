@@ -23,7 +23,8 @@ In the sample, a kelp ecologist and a cryptographer have been rolled into one pr
 ## Records
 A file is UTF-8 CSV with a row for each paper. It needs the columns `name`, `coauthors` (separated
 by semicolons), `institution` and `year`, and may have `id` and `title`. Only the name has to be
-filled in. Write it as `Wei Chen`, `W. Chen` or `"Chen, Wei"`.
+filled in. Write it as `Wei Chen`, `W. Chen` or `"Chen, Wei"`. Without a comma the last word is
+the surname, so leave off any `Jr.`, and don't write `Chen W`. Set initials apart, as in `J. P.`
 
 | Two papers have | Points |
 |-|-|
@@ -37,8 +38,10 @@ Two papers are linked if they score 40 or more and their names don't conflict. T
 what the strongest link between them scores. A merge is permitted if there's such a link, and it
 wouldn't put marked papers together.
 
-Every two papers with one surname are compared. 10,000 of them load in about 4 seconds, and 3,000
-that are all linked to each other take about 200 MB.
+Every two papers with one surname are compared, coauthor by coauthor. 10,000 of them load in about
+4 seconds, or 14 if each has 20 coauthors, and 1,200 with 3,000 coauthors each take nearly a minute.
+3,000 that are all linked to each other take about 200 MB. With ten papers to a surname, 800,000
+load in about 3 seconds and take 600 MB.
 
 ## What's proved
 These hold for any papers and any marks:
@@ -64,8 +67,8 @@ These hold for any papers and any marks:
 The proofs begin at the records as they were read, and stop at the values that are drawn or printed.
 So these are only tested:
 - Reading the file, splitting a name, what counts as an initial, which spellings are the same name
-  or institution, and leaving the author out of the coauthors. Names that are the same in full get
-  25 points and not 15, but that's only tested too.
+  or institution, leaving the author out of the coauthors, and ignoring placeholders such as N/A.
+  Names that are the same in full get 25 points and not 15, but that's only tested too.
 - The order of ties, the chain between two picks, and the step that a mark or a replay goes to.
 - That a profile is never split over two brackets, and the colors of a merge's two sides.
 - Which command each key runs, which papers are picked, finding a paper, and all the text of the
