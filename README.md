@@ -53,7 +53,7 @@ These hold for any papers and any marks:
   above, and the link has those points. No such link is missed, and no other is invented.
 - Two papers are never linked unless they share a surname, and a coauthor or an institution too.
 - Names with one surname conflict only if two of their given names differ, and neither is the
-  other's initial. Initials alone never count as a full name.
+  other's initial. Initials alone never count as a full name, if they're set apart.
 - The runner-up is the best other merge that was permitted, and there is one whenever there can be.
 - A jump goes to the first step at which the two picked papers share a profile. If there's none, the
   step doesn't change.
