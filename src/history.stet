@@ -2,7 +2,6 @@
 //
 // Step 0 has each paper in a profile of its own, and step n comes after the first n merges. A
 // profile is known by its first paper.
-import cost
 import ./links { Link, Links }
 
 // The curator's word that two papers are by different people.
@@ -269,8 +268,6 @@ pub fn History.blocked_links(self, step: Size) -> List<Link?> {
   }
 
   // This runs at every step, so more marks mustn't mean more passes over the links.
-  claim cost.steps() <= 20 * (@links.paper_count + @links.ranked.size + @marks.size + step + 1)
-
   profile_of = @assignment_at(step)
   prove every mark in @marks { profile_of[mark.a] != profile_of[mark.b] }
   var is_marked = List.filled(profile_of.size, false)

@@ -88,6 +88,15 @@ fn main() {
   steps.push(("r", "With 60 marks, the merges end in 2 profiles."))
   play(on_crowd, steps)
 
+  // A mark that blocks no link is the costliest kind, since no search for its link ends early.
+  strangers = List.filled_by(60, number => "P{3000 + number},Cy Ng,,,\n").join("")
+  io.save("mixed.csv", crowded_records() + strangers)
+  :started(on_mix) = exec.start("{program} mixed.csv", options) else panic("it didn't start")
+  steps = [("", "3,060 papers in 3,060 profiles")]
+  for paper in 0..60 { steps.push(marking_step(paper, 3000 + paper)) }
+  steps.push(("r", "With 60 marks, the merges end in 61 profiles."))
+  play(on_mix, steps)
+
   io.save("database.csv", database_records())
   :started(on_database) =
     exec.start("{program} database.csv", options) else panic("it didn't start")
