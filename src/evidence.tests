@@ -97,3 +97,8 @@ test "namesakes aren't linked by N/A, a dash or et al." {
   expect score("Wei Chen,-,Alder,1950", "Wei Chen,-,Tarn,2020") is none
   expect score("Wei Chen,Al Roy; et al.,Alder,1950", "Wei Chen,Bo Li; et al.,Tarn,2020") is none
 }
+
+test "namesakes aren't linked by their own name in a pasted author list" {
+  expect score("Wei Chen,W. Chen; A. Roy,Alder,1980", "Wei Chen,W. Chen; B. Li,Tarn,2020") is none
+  expect score("Wei Chen,Wen Chen; A. Roy,Alder,1980", "Wei Chen,Wen Chen; B. Li,Tarn,2020") == 45
+}
