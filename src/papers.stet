@@ -10,14 +10,20 @@ pub type Year = Int where 0 <= it <= 9999
 pub data Institution { written: Text, key: Text }
 
 // A paper, with the one author entry that's to be put in a profile.
-pub data Paper {
-  id: Text,
-  author: Name,
-  coauthors: Map<Text, Text>,  // each name as it was written, by its key
-  institution: Institution?,
-  year: Year?,
-  title: Text,
+pub type Paper {
+  pub readonly id: Text,
+  pub readonly author: Name,
+  pub readonly coauthors: Map<Text, Text>,  // each name as it was written, by its key
+  pub readonly institution: Institution?,
+  pub readonly year: Year?,
+  pub readonly title: Text,
 }
+  // Only these coauthors earn points, and none of them could be the paper's own author.
+  claim every key, written in @coauthors {
+    Name.read(written) is some(coauthor)
+      and coauthor.key == key
+      and names.agreement(coauthor, @author) == :conflicting
+  }
 
 // Whether the id, name, institution or title contains this text, however it was typed.
 pub fn Paper.mentions(self, text: Str) -> Bool {
