@@ -6,9 +6,6 @@
 - **How similar are two groups?** The spec doesn't say. They score what their most similar two
   papers score, so every merge rests on a single link that the curator can be shown.
 - **Should marks outlast a run?** The spec only loads records, so no file is written.
-- **Should a coauthor who could be the author count?** Only the author's own name is ignored. So two
-  papers by Wei Chen that both list "W. Chen" are linked, which is right if that's Wen, and wrong if
-  a whole author list was pasted in. Ignoring such a coauthor would lose the real ones.
 - **Should other ways to write a name be understood, or refused?** They're misread with no warning:
   - "John Smith Jr." has the surname Jr, so it can be linked to "John S. Miller Jr." and not to
     "John Smith". Likewise "Chen W" has the surname W, and "Al Roy et al." the surname Al.
@@ -31,6 +28,7 @@
 6. Sharing a name is never enough to link two papers, and different surnames are never linked.
 7. A mark stays in force until I take that very mark away.
 8. Two papers whose names don't conflict are always linked if they have the points.
+9. A coauthor who could be the paper's own author never earns a point.
 
 ## Other rules that a user would notice
 - Of links with equal scores, the one whose later paper is first in the file goes first, and then
@@ -44,8 +42,8 @@
   W. does Wei and Wen.
 - An initial is never part of the name beside it, so Paul A. Smith isn't Paula Smith. A letter that's
   joined by a hyphen is, so Min-A Kim is Mina Kim.
-- Coauthors match only by their whole names, so A. Roy isn't Al Roy, though A. L. Roy is. One who
-  has the author's own name is ignored.
+- Coauthors match only by their whole names, so A. Roy isn't Al Roy, though A. L. Roy is. One whose
+  name is the author's own, or doesn't conflict with it, is ignored, even if that's a real namesake.
 - A blank institution or year matches nothing. A year is from 0 to 9999.
 - An institution or a coauthor counts as blank if it has no letter or digit, or is just N/A, NA,
   none, null, unknown, others or et al. A coauthor with no surname, such as ".", is a bad record.

@@ -102,3 +102,9 @@ test "namesakes aren't linked by their own name in a pasted author list" {
   expect score("Wei Chen,W. Chen; A. Roy,Alder,1980", "Wei Chen,W. Chen; B. Li,Tarn,2020") is none
   expect score("Wei Chen,Wen Chen; A. Roy,Alder,1980", "Wei Chen,Wen Chen; B. Li,Tarn,2020") == 45
 }
+
+test "a coauthor who could be either paper's author earns nothing" {
+  own = each("W. Chen", "Chen", "Wei M. Chen", "CHEN, W.")
+  expect score("Wei Chen,\"{own}\",Alder,", "Wei Chen,\"{own}\",Alder,") == 25 + 20
+  expect score("Wei Chen,Wen Chen,Alder,2000", "W. Chen,Wen Chen,Alder,2000") == 15 + 20 + 10
+}

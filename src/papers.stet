@@ -92,13 +92,15 @@ fn cell(row: csv.Reader, column: Str) -> Text { unicode.trim(row.get(column) els
 
 fn read_coauthors(row: csv.Reader, author: Name) -> Map<Text, Text> {
   var coauthors = Map<Text, Text>()
-  for written in cell(row, "coauthors").split(';') {
+  for entry in cell(row, "coauthors").split(';') {
+    written = unicode.trim(entry)
     if spelling.fold(written).is_empty() { continue }
     coauthor = Name.read(written) else fail Problem.bad_name(row.line, written)
     if spelling.is_placeholder(written) { continue }
 
-    // If a whole author list was pasted in, the name itself mustn't count as a shared coauthor.
-    if coauthor.key != author.key { coauthors[coauthor.key] = coauthor.written }
+    // If a whole author list was pasted in, the author is in it, perhaps in another form.
+    if coauthor.key == author.key or names.agreement(coauthor, author) != :conflicting { continue }
+    coauthors[coauthor.key] = written
   }
 
   coauthors
