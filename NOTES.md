@@ -15,9 +15,6 @@
   - An author called "N/A" or "Anonymous" is a name like any other.
 - **Should Wei-Ming J. Chen match Weiming Chen, and should the coauthor A. L. Roy match Al Roy?**
   The first two conflict, and the second two match. Parting those would also part J. P. from JP.
-- **Do long ids, such as DOIs, have to fit?** The list cuts an id at 12 columns, so they can all look
-  alike. At 80 columns a merge's two ids are cut too, and so are long names in its evidence. The
-  selected paper's line and the summary have the whole id. More room would cost rows or columns.
 
 ## Rules that must always hold
 1. Each paper's author entry is in exactly one profile at every step.
@@ -29,6 +26,7 @@
 7. A mark stays in force until I take that very mark away.
 8. Two papers whose names don't conflict are always linked if they have the points.
 9. A coauthor who could be the paper's own author never earns a point.
+10. However long the ids are, I can see both ends of the weak link.
 
 ## Other rules that a user would notice
 - Of links with equal scores, the one whose later paper is first in the file goes first, and then
@@ -48,6 +46,9 @@
 - An institution or a coauthor counts as blank if it has no letter or digit, or is just N/A, NA,
   none, null, unknown, others or et al. A coauthor with no surname, such as ".", is a bad record.
 - A paper with no id is called #1, #2 and so on, by its row. Two papers can't have one id.
+- An id that must be shortened keeps its end, after "…", and never fewer than its last five
+  characters. The list has 12 columns for it. If that isn't room enough, a line drops words such as
+  "blocks" or "Press r to replay", and then a mark takes a second line. The summary has whole ids.
 - One bad record refuses the whole file, with its line and exit code 1. So does a file of no papers.
 - The runner-up is a different pair of profiles, and never a second link between the same two.
 - A third pick replaces the oldest. The chain between the picks is the one in the finished history,

@@ -8,6 +8,10 @@ import ./scene { Scene }
 
 pub type Dialog = closed | help | find
 
+// The answer to a key. Any two papers that it names are kept apart from its words, so that the
+// screen can shorten their ids. They come after `text`, and `hint` is left out if there's no room.
+pub data Notice { text: Text = "", pair: (Size, Size)? = none, rest: Text = "", hint: Text = "" }
+
 // The state is copied for each key, so its large parts are Frozen.
 pub type App {
   pub readonly papers: Frozen<List<Paper>>,
@@ -17,7 +21,7 @@ pub type App {
   pub readonly picks: List<Size> = [],  // up to two different papers, the latest one last
   pub readonly chain: List<Hop> = [],   // from the first pick to the second
   pub readonly is_replaying: Bool = false,
-  pub readonly notice: Text = "",  // the answer to the last key
+  pub readonly notice: Notice = Notice {},
   pub dialog: Dialog = :closed,
   pub query: Text = "",
 }
@@ -86,7 +90,7 @@ pub fn App.find(edit self) {
 // Selects the next paper in the list that mentions the query, going on from the top if need be.
 pub fn App.find_next(edit self) {
   if @query.is_blank() {
-    @notice = "Press / and type what to find."
+    @notice = Notice { text: "Press / and type what to find." }
     return
   }
 
@@ -95,7 +99,7 @@ pub fn App.find_next(edit self) {
     if @papers.value[@scene.rows[row].paper].mentions(@query) { return @select_row(row) }
   }
 
-  @notice = "No paper mentions {@query}."
+  @notice = Notice { text: "No paper mentions {@query}." }
 }
 
 // Picks the selected paper, or drops it if it's picked. A third pick replaces the oldest.
@@ -114,7 +118,7 @@ fn App.trace_chain(edit self) {
   @chain = if @picks is [from, to] { chain.between(@history.value, from, to) } else { [] }
 }
 
-const pick_first = "Pick two papers first, with ↑ ↓ and Space."
+const pick_first = Notice { text: "Pick two papers first, with ↑ ↓ and Space." }
 
 // Goes to the merge that joined the two picked papers.
 pub fn App.jump(edit self) {
@@ -133,9 +137,10 @@ pub fn App.jump(edit self) {
 
   if @history.joining_step(a, b) is some(step) {
     @go_to(step)
-    @notice = "Merge {step} joined {@ids(a, b)}. It's the weakest link in their chain."
+    hint = " It's the weakest link in their chain."
+    @notice = Notice { text: "Merge {step} joined ", pair: (a, b), rest: ".", hint }
   } else {
-    @notice = "No merge joins {@ids(a, b)}."
+    @notice = Notice { text: "No merge joins ", pair: (a, b), rest: "." }
   }
 }
 
@@ -158,14 +163,14 @@ pub fn App.toggle_mark(edit self) {
   mark = Mark { a: min(a, b), b: max(a, b) }
   if @history.marks.has(mark) { return @remove_mark(mark) }
 
-  outcome = if @history.joining_step(a, b) is some(step) {
-    "Merge {step} is undone. Press r to replay."
+  (outcome, hint) = if @history.joining_step(a, b) is some(step) {
+    ("Merge {step} is undone.", " Press r to replay.")
   } else {
-    "No merge joined them."
+    ("No merge joined them.", "")
   }
 
   @use_marks(@history.marks + [mark])
-  @notice = "{@ids(a, b)} are by different people. {outcome}"
+  @notice = Notice { pair: (a, b), rest: " are by different people. {outcome}", hint }
 }
 
 // Takes away the latest mark.
@@ -176,13 +181,13 @@ pub fn App.undo_mark(edit self) {
   if @history.marks.last() is some(mark) {
     @remove_mark(mark)
   } else {
-    @notice = "There are no marks."
+    @notice = Notice { text: "There are no marks." }
   }
 }
 
 fn App.remove_mark(edit self, mark: Mark) {
   @use_marks(@history.marks.filter(other => other != mark))
-  @notice = "{@ids(mark.a, mark.b)} are no longer marked."
+  @notice = Notice { pair: (mark.a, mark.b), rest: " are no longer marked." }
 }
 
 // Makes the merges again. If any of them changes, this goes to the step before the first that does.
@@ -214,17 +219,15 @@ pub fn App.advance_replay(edit self) {
   if @scene.step == @last_step() {
     @is_replaying = false
     marks = @history.marks.size.with_noun("mark", "marks")
-    @notice =
-      "With {marks}, the merges end in {@scene.profile_count.with_noun("profile", "profiles")}."
+    profiles = @scene.profile_count.with_noun("profile", "profiles")
+    @notice = Notice { text: "With {marks}, the merges end in {profiles}." }
   }
 }
 
 // Any key stops a replay, and clears the answer to the key before.
 pub fn App.interrupt(edit self) {
   @is_replaying = false
-  @notice.clear()
+  @notice = Notice {}
 }
 
 pub fn App.id(self, paper: Size) -> Str { @papers.value[paper].id }
-
-pub fn App.ids(self, a: Size, b: Size) -> Text { "{@id(a)} and {@id(b)}" }

@@ -81,7 +81,7 @@ test "every id on the screen keeps its end, however long the ids are" (
   expect first.contains("P01 is picked.")
 
   jumped = read_back(screen.press(" {jump}"), ids)
-  for part in ["P10 and P11 │", "P09 and P16 │", "P11 ╳44╳ P10", "Merge 11 joined P01 and P02."] {
+  for part in ["P10 and P11", "P09 and P16", "P11 ╳44╳ P10", "Merge 11 joined P01 and P02."] {
     expect jumped.contains(part)
   }
 
@@ -93,4 +93,35 @@ test "every id on the screen keeps its end, however long the ids are" (
   expect marked.replace(" ", "").contains("P10╳44╳P11")
   expect read_back(screen.press("j"), ids).contains("No merge joins P01 and P02.")
   expect read_back(screen.press("u"), ids).contains("P01 and P02 are no longer marked.")
+}
+
+test "an id is whole wherever there's room for it" {
+  ids = dois()
+  var screen = Screen(sample_with(ids), size: (320, 24))
+  shown = screen.press(jump)
+  expect shown.contains("44 points link {ids[9]} and {ids[10]}")
+  expect shown.contains("Merge 11 joined {ids[0]} and {ids[1]}. It's the weakest link")
+  expect screen.press("d").contains("{ids[0]} ≠ {ids[1]} blocks {ids[9]} ╳44╳ {ids[10]}")
+}
+
+// Twenty papers with this name and this many coauthors, all alike.
+fn alike_papers(name: Str, coauthors: Size) -> Text {
+  team = List.filled_by(coauthors, number => "Al Roy{number}").join(";")
+  rows = List.filled_by(20, at => "10.1016/j.{51201 + at},{name},{team},Alder,2000")
+  "id,name,coauthors,institution,year\n{rows.join("\n")}\n"
+}
+
+test "a long name takes no room from the id beside it" {
+  var screen = Screen(alike_papers("Roy{"a".repeat(each(10..=20))}", coauthors: 0))
+  expect listed_profiles(screen.press(""))[0] == ["…016/j.51201"]
+}
+
+test "a long score takes no room from the ends of its link, or from a mark's pair" {
+  var screen = Screen(alike_papers("Wei Chen", coauthors: 500))
+  expect side_panels(screen.press(jump)).has("10055 …16/j.51201 and …16/j.51202")
+
+  // Three marks have to scroll, and each takes two lines.
+  _ = screen.press("d{down} d{down} d")
+  expect side_panels(screen.press("\t\x1b[F")).last_items(2)
+    == ["10.1016/j.51201 ≠ 10.1016/j.51202", "blocks …j.51201 ╳10055╳ …j.51202"]
 }

@@ -1,7 +1,7 @@
 // The curator's marks, the latest first, each with the link that it blocks at this step.
 import extra/term_ui as ui
-import extra/tui { Run }
 import ./app { App }
+import ./id_line { Piece, filler, id, words }
 import ./styles
 
 pub fn show(app: App) {
@@ -17,12 +17,24 @@ pub fn show(app: App) {
 
 fn mark_line(app: App, index: Size) {
   mark = app.history.marks[index]
-  var runs: List<Run> = [Run { text: "{app.id(mark.a)} ≠ {app.id(mark.b)}", style: styles.strong }]
-  if app.scene.blocked_links[index] is some(link) {
-    runs.push(Run { text: " blocks {app.id(link.a)} " })
-    runs.push(Run { text: "╳{link.score}╳", style: styles.weak })
-    runs.push(Run { text: " {app.id(link.b)}" })
-  }
-
-  ui.styled_text(runs, wraps: false)
+  pair: List<Piece> = [
+    id(app.id(mark.a), styles.strong),
+    words(" ≠ ", styles.strong),
+    id(app.id(mark.b), styles.strong),
+  ]
+  link = app.scene.blocked_links[index] else return id_line.show(pair)
+  blocked: List<Piece> = [
+    filler(" blocks"),
+    words(" "),
+    id(app.id(link.a)),
+    filler(" "),
+    words("╳{link.score}╳", styles.weak),
+    filler(" "),
+    id(app.id(link.b)),
+  ]
+  ui.with_size(height: :fit, (width, _) => {
+    if id_line.can_fit(pair + blocked, width) { return id_line.show(pair + blocked) }
+    id_line.show(pair)
+    id_line.show(blocked)
+  })
 }

@@ -3,6 +3,7 @@ import extra/term_ui as ui
 import extra/tui { Run, Style }
 import ./app { App }
 import ./evidence
+import ./id_line { Piece }
 import ./links { Link }
 import ./papers { Paper }
 import ./scene
@@ -50,25 +51,22 @@ fn papers_on(app: App, side: scene.Side) -> Text {
 fn link_evidence(app: App, link: Link) {
   (a, b) = (app.papers.value[link.a], app.papers.value[link.b])
   found = evidence.between(a, b)
-  ui.styled_text(
-    runs: [
-      Run { text: "{"{link.score}".pad_start(3)} ", style: styles.accent },
-      Run { text: "points link " },
-      id_of(app, link.a),
-      Run { text: " and " },
-      id_of(app, link.b),
-    ],
-    wraps: false,
-  )
+  id_line.show([
+    id_line.words("{"{link.score}".pad_start(3)} ", styles.accent),
+    id_line.filler("points link "),
+    id_of(app, link.a),
+    id_line.words(" and "),
+    id_of(app, link.b),
+  ])
   points_line(found.name_points(), names_text(a, b))
   points_line(found.coauthor_points(), coauthors_text(a, b))
   points_line(found.institution_points(), institutions_text(a, b))
   points_line(found.year_points(), years_text(a, b))
 }
 
-fn id_of(app: App, paper: Size) -> Run {
+fn id_of(app: App, paper: Size) -> Piece {
   side = app.scene.rows[app.scene.row_of(paper)].side
-  Run { text: app.papers.value[paper].id, style: Style { ..styles.of_side(side), bold: true } }
+  id_line.id(app.id(paper), Style { ..styles.of_side(side), bold: true })
 }
 
 fn points_line(points: Int, reason: Str) {

@@ -2,13 +2,16 @@
 import extra/term_ui as ui
 import extra/tui { Style }
 import ./app { App }
+import ./id_line
 import ./scene { Place, Row }
 import ./styles
+
+const id_columns = 12
 
 // The last column is shown only in a panel of at least `width_for_titles`.
 const columns = [
   ui.TableColumn { title: "", width: :fixed(2) },
-  ui.TableColumn { title: "Id", width: :at_most(12) },
+  ui.TableColumn { title: "Id", width: :at_most(id_columns) },
   ui.TableColumn { title: "Name", width: :at_most(18) },
   ui.TableColumn { title: "Year", width: :fixed(4) },
   ui.TableColumn { title: "Institution", width: :weighted(2) },
@@ -47,7 +50,7 @@ fn cell_text(app: App, row: Row, column: Size) -> Text {
   paper = app.papers.value[row.paper]
   match column {
     0 => bracket(row.place) + if app.picks.has(row.paper) { "●" } else { "" }
-    1 => paper.id
+    1 => id_line.shorten(paper.id, id_columns)
     2 => paper.author.written
     3 => if paper.year is some(year) { "{year}" } else { "" }
     4 => paper.institution?.written else ""

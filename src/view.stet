@@ -1,9 +1,10 @@
 // The screen's layout, and what each key does.
 import extra/term_ui as ui
 import extra/tui { Frame, Run }
-import ./app { App }
+import ./app { App, Notice }
 import ./chain_line
 import ./dialogs
+import ./id_line { Piece }
 import ./mark_list
 import ./merge_panels
 import ./profile_list
@@ -34,8 +35,7 @@ pub fn show(edit app: App) {
 
   selected_paper(app)
   chain_line.show(app)
-  notice = if app.is_replaying { "Replaying. Any key stops it." } else { app.notice }
-  ui.label(" {notice}", style: styles.accent)
+  notice_line(app)
   key_line()
   handle_keys(edit app)
   dialogs.show(edit app)
@@ -96,15 +96,35 @@ fn draw_scores(edit frame: Frame, app: App) {
 
 fn selected_paper(app: App) {
   paper = app.papers.value[app.selected_paper()]
-  var runs: List<Run> = [
-    Run { text: " {paper.id} ", style: styles.strong },
-    Run { text: paper.title },
-  ]
-  if not paper.coauthors.is_empty() {
-    runs.push(Run { text: " with {paper.coauthors.values().join("; ")}", style: styles.muted })
+  ui.with_size(height: :fixed(1), (width, _) => {
+    // The id comes first, and the rest has what room that leaves.
+    space = id_line.words(" ")
+    var runs = id_line.fit([space, id_line.id(paper.id, styles.strong), space], width)
+    runs.push(Run { text: paper.title })
+    if not paper.coauthors.is_empty() {
+      runs.push(Run { text: " with {paper.coauthors.values().join("; ")}", style: styles.muted })
+    }
+
+    ui.styled_text(runs, wraps: false)
+  })
+}
+
+fn notice_line(app: App) {
+  notice = if app.is_replaying {
+    Notice { text: "Replaying. Any key stops it." }
+  } else {
+    app.notice
   }
 
-  ui.styled_text(runs, wraps: false)
+  style = styles.accent
+  var line: List<Piece> = [id_line.words(" {notice.text}", style)]
+  if notice.pair is some((a, b)) {
+    line.push(id_line.id(app.id(a), style))
+    line.push(id_line.words(" and ", style))
+    line.push(id_line.id(app.id(b), style))
+  }
+
+  id_line.show(line + [id_line.words(notice.rest, style), id_line.filler(notice.hint, style)])
 }
 
 fn key_line() {
