@@ -70,3 +70,9 @@ test "a name that only looks like a placeholder counts" {
   paper = read("{header}Chen,{written},{written},\n")[0]
   expect paper.coauthors.values() == [written] and paper.institution?.written == written
 }
+
+test "Anonymous and N/A get no profile, and Anonymous is no coauthor" {
+  author = each("Anonymous", "N/A")
+  expect read("{header}Wei Chen,,Alder,2000\n{author},,Alder,2000\n") fails _
+  expect read("{header}Wei Chen,Anonymous,Alder,2000\n")[0].coauthors.is_empty()
+}
