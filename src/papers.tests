@@ -59,16 +59,30 @@ test "any text is read or refused" (text: Text) {
 test "a cell that names nothing reads as a blank one does" (choices: List<u8>) {
   signs = ["-", "—", "?", "*", "/", "#", "(", "]", "_", "…", " ", "\u{200b}"]
   around = choices.first_items(3).map(choice => signs[choice % signs.size]).join("")
-  word = each("", "N/A", "n.a.", "NA", "None", "NULL", "Unknown", "et al.", "Et. Al", "others")
+  word = each(
+    "",
+    "N/A",
+    "n.a.",
+    "NA",
+    "None",
+    "NULL",
+    "Unknown",
+    "et al.",
+    "Et. Al",
+    "others",
+    "ANONYMOUS",
+  )
   written = "{around}{word}{around}"
   expect read("{header}Chen,{written},{written},\n") == read("{header}Chen,,,\n")
   expect read("{header}Chen,Al Roy;{written},,\n") == read("{header}Chen,Al Roy,,\n")
+  expect read("{header}{written},Al Roy,Alder,\n") fails Problem.bad_name(2, _)
 }
 
 test "a name that only looks like a placeholder counts" {
   written = each("E. Tal", "Li Na", "N. A. Roy", "N. One", "Unknown Worlds Lab", "42", "北大")
   paper = read("{header}Chen,{written},{written},\n")[0]
   expect paper.coauthors.values() == [written] and paper.institution?.written == written
+  expect read("{header}{written},,,\n")[0].author.written == written
 }
 
 test "Anonymous and N/A get no profile, and Anonymous is no coauthor" {
