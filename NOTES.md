@@ -12,7 +12,6 @@
   - "JP Smith" is a full name, which conflicts with "John Paul Smith". Case doesn't count, so JP
     can't be told from a name such as Al.
   - Coauthors with commas between them, and no semicolons, are one person.
-  - An author called "N/A" or "Anonymous" is a name like any other.
 - **Should Wei-Ming J. Chen match Weiming Chen, and should the coauthor A. L. Roy match Al Roy?**
   The first two conflict, and the second two match. Parting those would also part J. P. from JP.
 
@@ -43,8 +42,9 @@
 - Coauthors match only by their whole names, so A. Roy isn't Al Roy, though A. L. Roy is. One whose
   name is the author's own, or doesn't conflict with it, is ignored, even if that's a real namesake.
 - A blank institution or year matches nothing. A year is from 0 to 9999.
-- An institution or a coauthor counts as blank if it has no letter or digit, or is just N/A, NA,
-  none, null, unknown, others or et al. A coauthor with no surname, such as ".", is a bad record.
+- A placeholder has no letter or digit, or is just N/A, NA, none, null, unknown, others, anonymous
+  or et al. As an institution or a coauthor it counts as blank, and as an author it's a bad record.
+  So is a coauthor with no surname, such as ".".
 - A paper with no id is called #1, #2 and so on, by its row. Two papers can't have one id.
 - An id that must be shortened keeps its end, after "…", and never fewer than its last five
   characters. The list has 12 columns for it. If that isn't room enough, a line drops words such as

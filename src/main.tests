@@ -64,6 +64,10 @@ test "each kind of bad file has its own message" {
     ("name,coauthors,year\n", "the first line has no column called institution"),
     (header, "there are no papers"),
     ("{header}a,Roy,,,\nb,.,,,\n", "line 3: the name . has no surname"),
+    (
+      "{header}a,Roy,,,\nb,Anonymous,,,\n",
+      "line 3: the name Anonymous is a placeholder, so name the author or leave the paper out",
+    ),
     ("{header}a,Roy,,,\na,Li,,,\n", "line 3: an earlier paper also has the id a"),
   )
   give_file(contents)

@@ -15,13 +15,22 @@ pub type Agreement =
   | compatible  // initials or fewer given names, with nothing that conflicts
   | conflicting
 
-// Reads "Wei Chen", "W. Chen" or "Chen, Wei". Returns none if there's no surname.
-pub fn Name.read(text: Str) -> Name? {
+// Why some text isn't one person's name.
+pub table Flaw | message: LogLine {
+  blank        | "has no surname"
+  no_surname   | "has no surname"
+  placeholder  | "is a placeholder, so name the author or leave the paper out"
+}
+
+// Reads "Wei Chen", "W. Chen" or "Chen, Wei", or fails with a Flaw.
+pub fn Name.read(text: Str) -> Name {
   written = unicode.trim(text)
   folded = spelling.fold(written)
+  if folded.is_empty() { fail Flaw.blank }
   (before_comma, after_comma) = folded.cut(',')
   words = words_of(before_comma)
-  last_word = try words.last()
+  last_word = words.last() else fail Flaw.no_surname
+  if spelling.is_placeholder(folded) { fail Flaw.placeholder }
   if after_comma is some(given) { return from_parts(written, words.join(" "), words_of(given)) }
   from_parts(written, last_word, words[..words.size - 1])
 }

@@ -1,4 +1,6 @@
-fn name(text: Str) -> Name { Name.read(text) else panic("that's a name") }
+fn name(text: Str) -> Name {
+  Name.read(text) catch _ { panic("that's a name") }
+}
 
 fn compare(a: Str, b: Str) -> Agreement { agreement(name(a), name(b)) }
 
@@ -21,7 +23,10 @@ test "a name is read with its surname last, or before a comma" {
   expect name("Sukarno").given.is_empty()
 }
 
-test "a name needs a surname" { expect Name.read(each("", "  ", ".", ", Wei")) is none }
+test "a name needs a surname" {
+  expect Name.read(each("", "  ")) fails :blank
+  expect Name.read(each(".", ", Wei")) fails :no_surname
+}
 
 test "full names are the same however they're written" {
   expect compare("Wei Chen", each("Wei Chen", "CHEN, Wei", "wei\u{a0}chen")) == :same
@@ -87,7 +92,8 @@ test "agreement doesn't depend on which name is first" {
 }
 
 test "any text is read or refused" (text: Text) {
-  if Name.read(text) is some(found) { expect agreement(found, found) != :conflicting }
+  found = Name.read(text) catch _ { return }
+  expect agreement(found, found) != :conflicting
 }
 
 test "a name's key has just the letters of its surname and given names" (text: Text) {

@@ -1,7 +1,7 @@
 // Paper records, and the CSV that they're read from.
 import csv
 import unicode
-import ./names { Name }
+import ./names { Flaw, Name }
 import ./spelling
 
 pub type Year = Int where 0 <= it <= 9999
@@ -20,9 +20,9 @@ pub type Paper {
 }
   // Only these coauthors earn points, and none of them could be the paper's own author.
   claim every key, written in @coauthors {
-    Name.read(written) is some(coauthor)
-      and coauthor.key == key
-      and names.agreement(coauthor, @author) == :conflicting
+    Name.read(written) succeeds
+      and Name.read(written).key == key
+      and names.agreement(Name.read(written), @author) == :conflicting
   }
 
 // Whether the id, name, institution or title contains this text, however it was typed.
@@ -35,7 +35,7 @@ pub fn Paper.mentions(self, text: Str) -> Bool {
 pub type Problem =
   | missing_column(Text)
   | no_papers
-  | bad_name(line: Size, Text)
+  | bad_name(line: Size, Text, Flaw)
   | bad_year(line: Size, Text)
   | repeated_id(line: Size, Text)
 
@@ -44,7 +44,7 @@ pub Problem is Shown {
     match self {
       :missing_column(column) => "the first line has no column called {column}"
       :no_papers => "there are no papers"
-      :bad_name(line, name) => "line {line}: the name {name} has no surname"
+      :bad_name(line, name, flaw) => "line {line}: the name {name} {flaw.message}"
       :bad_year(line, year) => "line {line}: the year {year} isn't a number from 0 to 9999"
       :repeated_id(line, id) => "line {line}: an earlier paper also has the id {id}"
     }
@@ -76,7 +76,7 @@ pub fn read(text: Str) -> List<Paper> {
 
 fn read_row(row: csv.Reader, default_id: Str) -> Paper {
   (id, name) = (cell(row, "id"), cell(row, "name"))
-  author = Name.read(name) else fail Problem.bad_name(row.line, name)
+  author = Name.read(name) catch flaw { fail Problem.bad_name(row.line, name, flaw) }
   Paper {
     id: if id.is_empty() { default_id } else { id },
     coauthors: read_coauthors(row, author),
@@ -94,9 +94,10 @@ fn read_coauthors(row: csv.Reader, author: Name) -> Map<Text, Text> {
   var coauthors = Map<Text, Text>()
   for entry in cell(row, "coauthors").split(';') {
     written = unicode.trim(entry)
-    if spelling.fold(written).is_empty() { continue }
-    coauthor = Name.read(written) else fail Problem.bad_name(row.line, written)
-    if spelling.is_placeholder(written) { continue }
+    coauthor = Name.read(written) catch flaw {
+      if flaw is :blank | :placeholder { continue }
+      fail Problem.bad_name(row.line, written, flaw)
+    }
 
     // If a whole author list was pasted in, the author is in it, perhaps in another form.
     if coauthor.key == author.key or names.agreement(coauthor, author) != :conflicting { continue }
@@ -107,8 +108,9 @@ fn read_coauthors(row: csv.Reader, author: Name) -> Map<Text, Text> {
 }
 
 fn read_institution(written: Str) -> Institution? {
-  if spelling.is_placeholder(written) { return none }
-  Institution { written, key: unicode.words(spelling.fold(written)).join(" ") }
+  folded = spelling.fold(written)
+  if spelling.is_placeholder(folded) { return none }
+  Institution { written, key: unicode.words(folded).join(" ") }
 }
 
 fn read_year(row: csv.Reader) -> Year? {

@@ -37,8 +37,8 @@ test "a paper is found however its text was typed" {
 }
 
 test "a bad record is refused with its line" {
-  expect read("{header}Chen,,,2001\n,,,2001\n") fails Problem.bad_name(3, "")
-  expect read("{header}Chen,.,,2001\n") fails Problem.bad_name(2, ".")
+  expect read("{header}Chen,,,2001\n,,,2001\n") fails Problem.bad_name(3, "", :blank)
+  expect read("{header}Chen,.,,2001\n") fails Problem.bad_name(2, ".", :no_surname)
   year = each("soon", "-1", "10000", "99999999999999999999")
   expect read("{header}Chen,,,{year}\n") fails Problem.bad_year(2, year)
   expect read("id,{header}a,Chen,,,\na,Roy,,,\n") fails Problem.repeated_id(3, "a")
@@ -75,7 +75,7 @@ test "a cell that names nothing reads as a blank one does" (choices: List<u8>) {
   written = "{around}{word}{around}"
   expect read("{header}Chen,{written},{written},\n") == read("{header}Chen,,,\n")
   expect read("{header}Chen,Al Roy;{written},,\n") == read("{header}Chen,Al Roy,,\n")
-  expect read("{header}{written},Al Roy,Alder,\n") fails Problem.bad_name(2, _)
+  expect read("{header}{written},Al Roy,Alder,\n") fails Problem.bad_name(2, _, _)
 }
 
 test "a name that only looks like a placeholder counts" {
@@ -87,6 +87,10 @@ test "a name that only looks like a placeholder counts" {
 
 test "Anonymous and N/A get no profile, and Anonymous is no coauthor" {
   author = each("Anonymous", "N/A")
-  expect read("{header}Wei Chen,,Alder,2000\n{author},,Alder,2000\n") fails _
+  expect read("{header}Wei Chen,,Alder,2000\n{author},,Alder,2000\n") fails Problem.bad_name(
+    3,
+    author,
+    :placeholder,
+  )
   expect read("{header}Wei Chen,Anonymous,Alder,2000\n")[0].coauthors.is_empty()
 }

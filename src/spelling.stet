@@ -19,12 +19,11 @@ fn plain_punctuation(char: Char) -> Char {
 }
 
 const placeholders: List<Text> = [
-  "", "n/a", "n.a", "na", "none", "null", "unknown", "et al", "et. al", "others",
+  "", "n/a", "n.a", "na", "none", "null", "unknown", "et al", "et. al", "others", "anonymous",
 ]
 
-// Whether this only stands in for something that's missing, as "-" and "(unknown)" do.
-pub fn is_placeholder(text: Str) -> Bool {
-  folded = fold(text)
+// Whether folded text only stands in for something that's missing, as "-" and "(unknown)" do.
+pub fn is_placeholder(folded: Str) -> Bool {
   bare =
     unicode.trim_where(folded, char => not unicode.is_letter(char) and not unicode.is_digit(char))
   placeholders.has(unicode.words(bare).join(" "))
