@@ -108,3 +108,10 @@ test "a coauthor who could be either paper's author earns nothing" {
   expect score("Wei Chen,\"{own}\",Alder,", "Wei Chen,\"{own}\",Alder,") == 25 + 20
   expect score("Wei Chen,Wen Chen,Alder,2000", "W. Chen,Wen Chen,Alder,2000") == 15 + 20 + 10
 }
+
+test "a coauthor's suffix is part of the name, and a closing et al. isn't" {
+  expect score("Wei Chen,Al Roy et al.,Alder,2000", "Wei Chen,Al Roy,Tarn,2000") == 55
+  expect score("Wei Chen,Al Roy Jr.,Alder,2000", "Wei Chen,Al Roy,Tarn,2000") is none
+  expect score("Wei Chen,Al Roy Jr.,,", "Wei Chen,\"Roy, Al, JR\",,") == 45
+  expect score("Wei Chen,Al Roy Jr.,,", "Wei Chen,Al Roy Sr.,,") is none
+}

@@ -1,4 +1,5 @@
 import ./chain
+import ./papers
 import ./model { Library, Sketch }
 import ./papers
 
@@ -76,4 +77,24 @@ fn check_chain(history: History, from: Size, to: Size) {
   }
 
   expect reached == to
+}
+
+// The links that merge papers by these authors, all at Alder in 2000, as "#1 #2 55".
+fn merges_among(authors: [Str]) -> List<Text> {
+  rows = authors.map(author => "\"{author}\",,Alder,2000\n").join("")
+  records = papers.read("name,coauthors,institution,year\n{rows}")
+  History(Frozen.of(Links.among(records)), []).merges
+    .map(merge => { "#{merge.link.a + 1} #{merge.link.b + 1} {merge.link.score}" })
+}
+
+test "a suffix is the same wherever it's written" {
+  expect merges_among(["John Smith Jr.", "John Smith, Jr.", "Smith, John, Jr", "Smith Jr., John"])
+    == ["#1 #2 55", "#1 #3 55", "#1 #4 55"]
+  expect merges_among(["Naosuke Ii", "Ii, Naosuke"]) == ["#1 #2 55"]
+}
+
+test "a junior isn't merged with other juniors, or directly with his senior" {
+  authors: [Str; 4] = ["John Smith Jr.", "John S. Miller Jr.", "John Smith Sr.", "John Smith"]
+  expect merges_among(authors) == ["#1 #4 45", "#3 #4 45"]
+  expect merges_among(authors[..3]).is_empty()
 }
