@@ -115,3 +115,53 @@ test "a coauthor's suffix is part of the name, and a closing et al. isn't" {
   expect score("Wei Chen,Al Roy Jr.,,", "Wei Chen,\"Roy, Al, JR\",,") == 45
   expect score("Wei Chen,Al Roy Jr.,,", "Wei Chen,Al Roy Sr.,,") is none
 }
+
+// Each row has ways to type one suffix, and the first is for a name that has none.
+const suffixes: List<List<Text>> = [
+  [""],
+  ["Jr", "Jr.", "JR"],
+  ["Sr", "sr."],
+  ["II", "II."],
+  ["III", "iii"],
+  ["IV", "IV."],
+]
+
+const et_als: List<Text> = ["", " et al.", ", et al.", ",et al", " ET. AL."]
+
+// The choices that make one way to write a name.
+data Signature { suffix: u8, typing: u8, order: u8, et_al: u8 }
+
+fn Signature.row(self) -> Size { @suffix % suffixes.size }
+
+fn Signature.write(self, given: Str, surname: Str) -> Text {
+  suffix = suffixes[@row()][@typing % suffixes[@row()].size]
+  comma = if suffix.is_empty() { "" } else { "," }
+  orders = [
+    "{given} {surname} {suffix}",
+    "{given} {surname}{comma} {suffix}",
+    "{surname}, {given} {suffix}",
+    "{surname}, {given}{comma}{suffix}",
+    "{surname} {suffix}, {given}",
+  ]
+  "\"{orders[@order % orders.size]}{et_als[@et_al % et_als.size]}\""
+}
+
+test "two names score by their suffixes, however each is written" (a: Signature, b: Signature) {
+  (first, second) = (a.write("Wei-Ming", "Chen"), b.write(each("Wei-Ming", "Weiming"), "Chen"))
+  is_same = a.row() == b.row()
+  one_has_none = a.row() == 0 or b.row() == 0
+  as_authors: Int? = if is_same { 55 } else if one_has_none { 45 } else { none }
+  expect score("{first},,Alder,2000", "{second},,Alder,2000") == as_authors
+  expect score("Al Roy,{first},Alder,", "Al Roy,{second},Alder,") == if is_same { 65 } else { 45 }
+
+  // A coauthor earns points only if the suffixes show that it isn't the author.
+  record = "{first},{second},Alder,"
+  expect score(record, record) == if is_same or one_has_none { 45 } else { 65 }
+}
+
+test "no suffixes or et al. link two surnames, however many close the names" (choices: List<u8>) {
+  endings = [" Jr.", ", Jr", " Sr", " II", ", III", " IV.", " et al.", ", et al."]
+  ending = choices.first_items(4).map(choice => endings[choice % endings.size]).join("")
+  rest = "Al Roy,Alder,2000"
+  expect score("\"John Smith{ending}\",{rest}", "\"John S. Miller{ending}\",{rest}") is none
+}
