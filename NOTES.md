@@ -7,8 +7,7 @@
   papers score, so every merge rests on a single link that the curator can be shown.
 - **Should marks outlast a run?** The spec only loads records, so no file is written.
 - **Should other ways to write a name be understood, or refused?** They're misread with no warning:
-  - "John Smith Jr." has the surname Jr, so it can be linked to "John S. Miller Jr." and not to
-    "John Smith". Likewise "Chen W" has the surname W, and "Al Roy et al." the surname Al.
+  - "Chen W" has the surname W.
   - "JP Smith" is a full name, which conflicts with "John Paul Smith". Case doesn't count, so JP
     can't be told from a name such as Al.
   - Coauthors with commas between them, and no semicolons, are one person.
@@ -25,12 +24,19 @@
 7. A mark stays in force until I take that very mark away.
 8. Two papers whose names don't conflict are always linked if they have the points.
 9. A coauthor who could be the paper's own author never earns a point.
-10. However long the ids are, I can see both ends of the weak link.
+10. No suffix or "et al." ever links two papers with different surnames.
+11. However long the ids are, I can see both ends of the weak link.
 
 ## Other rules that a user would notice
 - Of links with equal scores, the one whose later paper is first in the file goes first, and then
   the one whose earlier paper is.
 - A surname is the last word of a name, or all that's before its comma. So write "van der Berg, Jo".
+- A closing "et al." is no part of a name, nor is a comma just before it. Dots part words.
+- Jr, Sr, II, III or IV is a suffix if the name has two other words, and it's the last word, or the
+  last of several before the first comma. The rest is read as usual, without any comma just before
+  the suffix, and so may have a suffix too: "Al Roy Jr. III" is a Roy, whose suffix is both of them.
+- Different suffixes conflict. A suffix on only one name conflicts with nothing, but that pair gets
+  15 points at most for its names.
 - Names and institutions are compared without case, extra spaces or invisible characters, and all
   dashes are alike, as are all apostrophes. Accents count, but I, İ, ı and i are one letter.
 - Given names conflict unless they're equal, or one is the other's initial, or one is left out.
@@ -39,8 +45,9 @@
   W. does Wei and Wen.
 - An initial is never part of the name beside it, so Paul A. Smith isn't Paula Smith. A letter that's
   joined by a hyphen is, so Min-A Kim is Mina Kim.
-- Coauthors match only by their whole names, so A. Roy isn't Al Roy, though A. L. Roy is. One whose
-  name is the author's own, or doesn't conflict with it, is ignored, even if that's a real namesake.
+- Coauthors match only by their whole names, suffix included, so A. Roy isn't Al Roy, though
+  A. L. Roy is. One whose name is the author's own, or doesn't conflict with it, is ignored, even if
+  that's a real namesake.
 - A blank institution or year matches nothing. A year is from 0 to 9999.
 - A placeholder has no letter or digit, or is just N/A, NA, none, null, unknown, others, anonymous
   or et al. As an institution or a coauthor it counts as blank, and as an author it's a bad record.

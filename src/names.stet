@@ -1,18 +1,20 @@
 // People's names, and how far two of them agree.
 import unicode
-import ./spelling
+import ./endings
+import ./spelling { words_of }
 
 // All but `written` are in a form that ignores case, dots and spacing.
 pub data Name {
   written: Text,
   surname: Text,
   given: List<Text>,
-  key: Text,  // the same for two names that are the same, however each was written
+  suffix: Text,  // such as "jr", or "" if there's none
+  key: Text,     // the same for the same surname and given names, however they were written
 }
 
 pub type Agreement =
-  | same        // the same surname, and the same given names in full
-  | compatible  // initials or fewer given names, with nothing that conflicts
+  | same        // the same surname and suffix, and the same given names in full
+  | compatible  // initials, fewer given names or a suffix left out, with nothing that conflicts
   | conflicting
 
 // Why some text isn't one person's name.
@@ -25,23 +27,22 @@ pub table Flaw | message: LogLine {
 // Reads "Wei Chen", "W. Chen" or "Chen, Wei", or fails with a Flaw.
 pub fn Name.read(text: Str) -> Name {
   written = unicode.trim(text)
-  folded = spelling.fold(written)
+  (folded, suffix) = endings.set_aside(spelling.fold(written))
   if folded.is_empty() { fail Flaw.blank }
   (before_comma, after_comma) = folded.cut(',')
   words = words_of(before_comma)
   last_word = words.last() else fail Flaw.no_surname
   if spelling.is_placeholder(folded) { fail Flaw.placeholder }
-  if after_comma is some(given) { return from_parts(written, words.join(" "), words_of(given)) }
-  from_parts(written, last_word, words[..words.size - 1])
-}
+  if after_comma is some(given) {
+    return from_parts(written, words.join(" "), words_of(given), suffix)
+  }
 
-fn words_of(text: Str) -> List<Str> {
-  unicode.split_where(text, c => c is '.' | ',' or c.is_space()).filter(word => not word.is_empty())
+  from_parts(written, last_word, words[..words.size - 1], suffix)
 }
 
 // The key runs names together, and initials together, but never the one with the other. So Wei Ming
 // is Weiming and J. P. is JP, but Paul A. isn't Paula. A word such as Min-A is all one name.
-fn from_parts(written: Str, surname: Str, given_words: [Str]) -> Name {
+fn from_parts(written: Str, surname: Str, given_words: [Str], suffix: Str) -> Name {
   var given = List<Text>(), key = "{surname},", was_initial = false
   for word in given_words {
     letters = word.replace("-", "")
@@ -54,14 +55,23 @@ fn from_parts(written: Str, surname: Str, given_words: [Str]) -> Name {
     }
   }
 
-  Name { written, surname, given, key }
+  Name { written, surname, given, suffix, key }
+}
+
+// The same for two names that are the same in whole, suffix included.
+pub fn Name.whole_key(self) -> Text {
+  if @suffix.is_empty() { @key } else { "{@key},{@suffix}" }
 }
 
 pub fn agreement(a: Name, b: Name) -> Agreement {
   claim if a.surname != b.surname { result == :conflicting }
 
-  // Namesakes conflict only over a given name that both of them have.
-  claim if a.surname == b.surname and result == :conflicting {
+  // Different suffixes conflict.
+  spec suffixes_clash = a.suffix != "" and b.suffix != "" and a.suffix != b.suffix
+  claim if suffixes_clash { result == :conflicting }
+
+  // Otherwise, namesakes conflict only over a given name that both of them have.
+  claim if a.surname == b.surname and not suffixes_clash and result == :conflicting {
     any at in 0..min(a.given.size, b.given.size) { clash(a.given[at], b.given[at]) }
   }
 
@@ -70,16 +80,23 @@ pub fn agreement(a: Name, b: Name) -> Agreement {
     every at in 0..min(a.given.size, b.given.size) { not clash(a.given[at], b.given[at]) }
   }
 
-  // Initials alone never earn the points for a full name.
+  // Neither initials alone nor a suffix on just one name ever earns the points for a full name.
   claim if result == :same {
     a.key == b.key
+      and a.suffix == b.suffix
       and not a.given.all(name => is_initial(name))
       and not b.given.all(name => is_initial(name))
   }
 
   if a.surname != b.surname { return :conflicting }
+  is_same_suffix = a.suffix == b.suffix
+  if not is_same_suffix and not a.suffix.is_empty() and not b.suffix.is_empty() {
+    return :conflicting
+  }
+
   if a.key == b.key and (a.given == b.given or a.given.size != b.given.size) {
-    return if a.is_spelled_out() and b.is_spelled_out() { :same } else { :compatible }
+    is_in_full = is_same_suffix and a.is_spelled_out() and b.is_spelled_out()
+    return if is_in_full { :same } else { :compatible }
   }
 
   // One name may leave out the other's later given names.

@@ -9,6 +9,7 @@ test "a name is read with its surname last, or before a comma" {
     written: "Wei-Ming  Chen",
     surname: "chen",
     given: ["wei", "ming"],
+    suffix: "",
     key: "chen,weiming",
   }
 
@@ -16,6 +17,7 @@ test "a name is read with its surname last, or before a comma" {
     written: "van der Berg, J.P.",
     surname: "van der berg",
     given: ["j", "p"],
+    suffix: "",
     key: "van der berg,jp",
   }
 
@@ -26,6 +28,30 @@ test "a name is read with its surname last, or before a comma" {
 test "a name needs a surname" {
   expect Name.read(each("", "  ")) fails :blank
   expect Name.read(each(".", ", Wei")) fails :no_surname
+}
+
+test "a name is kept as it was written, with its suffix and et al." {
+  expect name("Smith, John, Jr., et al.") == Name {
+    written: "Smith, John, Jr., et al.",
+    surname: "smith",
+    given: ["john"],
+    suffix: "jr",
+    key: "smith,john",
+  }
+}
+
+test "a word that only looks like a suffix or et al. is part of the name" {
+  (written, surname, given) = each(
+    ("Naosuke Ii et al.", "ii", "naosuke"),
+    ("Ii, Naosuke Taro", "ii", "naosuke taro"),
+    ("Smith, JR", "smith", "jr"),
+    ("Jr Bo Smith", "smith", "jr bo"),
+    ("Roy, Al Iv Bo", "roy", "al iv bo"),
+    ("Et, Al", "et", "al"),
+    ("Janet Al", "al", "janet"),
+  )
+  found = name(written)
+  expect found.surname == surname and found.given.join(" ") == given and found.suffix == ""
 }
 
 test "full names are the same however they're written" {

@@ -13,7 +13,7 @@ pub data Institution { written: Text, key: Text }
 pub type Paper {
   pub readonly id: Text,
   pub readonly author: Name,
-  pub readonly coauthors: Map<Text, Text>,  // each name as it was written, by its key
+  pub readonly coauthors: Map<Text, Text>,  // each name as it was written, by its whole key
   pub readonly institution: Institution?,
   pub readonly year: Year?,
   pub readonly title: Text,
@@ -21,7 +21,7 @@ pub type Paper {
   // Only these coauthors earn points, and none of them could be the paper's own author.
   claim every key, written in @coauthors {
     Name.read(written) succeeds
-      and Name.read(written).key == key
+      and Name.read(written).whole_key() == key
       and names.agreement(Name.read(written), @author) == :conflicting
   }
 
@@ -100,8 +100,9 @@ fn read_coauthors(row: csv.Reader, author: Name) -> Map<Text, Text> {
     }
 
     // If a whole author list was pasted in, the author is in it, perhaps in another form.
-    if coauthor.key == author.key or names.agreement(coauthor, author) != :conflicting { continue }
-    coauthors[coauthor.key] = written
+    key = coauthor.whole_key()
+    if key == author.whole_key() or names.agreement(coauthor, author) != :conflicting { continue }
+    coauthors[key] = written
   }
 
   coauthors

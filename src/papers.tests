@@ -31,6 +31,12 @@ test "a coauthor counts once, and the author isn't their own coauthor" {
   expect paper.coauthors.keys() == ["roy,al"]
 }
 
+test "a placeholder is still one with et al. after it" {
+  written = "\"{each("N.A.", "Anonymous", "-", "")}{each(" et al.", ", et al.")}\""
+  expect read("{header}Chen,{written},,\n")[0].coauthors.is_empty()
+  expect read("{header}{written},,,\n") fails Problem.bad_name(2, _, _)
+}
+
 test "a paper is found however its text was typed" {
   paper = read("{header}Jo O’Neil,,Alder–Tarn,\n")[0]
   expect paper.mentions(each("o'neil", "O’NEIL", "alder-tarn")) and not paper.mentions("oneil")

@@ -18,6 +18,13 @@ fn plain_punctuation(char: Char) -> Char {
   if char is '’' | '‘' | 'ʼ' { '\'' } else { char }
 }
 
+// The words of a name, so that W.Chen has two.
+pub fn words_of(name: Str) -> List<Str> {
+  unicode.split_where(name, char => is_word_break(char)).filter(word => not word.is_empty())
+}
+
+pub fn is_word_break(char: Char) -> Bool { char is '.' | ',' or char.is_space() }
+
 const placeholders: List<Text> = [
   "", "n/a", "n.a", "na", "none", "null", "unknown", "et al", "et. al", "others", "anonymous",
 ]
