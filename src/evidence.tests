@@ -165,3 +165,8 @@ test "no suffixes or et al. link two surnames, however many close the names" (ch
   rest = "Al Roy,Alder,2000"
   expect score("\"John Smith{ending}\",{rest}", "\"John S. Miller{ending}\",{rest}") is none
 }
+
+test "an initial may follow a comma, and a placeholder may end in one" {
+  expect score(`"Chen, W",N.A.; Anonymous,Alder,2000`, "Wei Chen,Anonymous,Alder,2001")
+    == 15 + 20 + 9
+}

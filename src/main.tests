@@ -107,3 +107,18 @@ test "a record can't send the terminal commands" {
   expect main() == 0 and Stdout.out.contains("Corrected profiles:")
   expect not Stdout.out.contains("\x1b]0;x") and not Stdout.out.contains("Roy\x07")
 }
+
+test "a name that would be misread refuses the file, with its line" {
+  run_as_written()
+  (record, name) = each(
+    ("Chen W,,Alder,2000", "Chen W"),
+    ("Wei Chen,Roy A.,Alder,2000", "Roy A."),
+    (`Wei Chen,"Al Roy, Bo Li, Cy Ng",Alder,2000`, "Al Roy, Bo Li, Cy Ng"),
+    ("Anonymous,,Alder,2000", "Anonymous"),
+    ("N/A,,Alder,2000", "N/A"),
+  )
+  give_file("name,coauthors,institution,year\nWei Chen,,Alder,2000\n{record}\n")
+  Stdin.after(1s, "q")
+  expect main() == 1 and Stdout.out.is_empty()
+  expect Log.lines is [line] and line.starts_with("samename: line 3: ") and line.contains(name)
+}
