@@ -100,3 +100,28 @@ test "Anonymous and N/A get no profile, and Anonymous is no coauthor" {
   )
   expect read("{header}Wei Chen,Anonymous,Alder,2000\n")[0].coauthors.is_empty()
 }
+
+const endings: List<Text> = ["", " Jr.", ", III", " et al.", ", Sr., et al."]
+
+test "a name with initials is read with its real surname, or else refused" (choices: List<u8>) {
+  letters = ["W", "m", "É", "İ", "Ж", "Ọ\u{300}"]
+  gap = each(" ", ".", ". ", "-", ".-")
+  initials = (choices.first_items(2) + [0]).map(choice => letters[choice % letters.size]).join(gap)
+  given = "{each("", "Wei ")}{initials}{each("", ".")}"
+  ending = each(endings)
+
+  clear = each("{given} Chen{ending}", "Chen, {given}{ending}")
+  expect read("{header}\"{clear}\",,,\n")[0].author.surname == "chen"
+
+  unclear = "Chen {given}{ending}"
+  expect read("{header}\"{unclear}\",,,\n") fails Problem.bad_name(2, unclear, _)
+  expect read("{header}Al Roy,\"Bo Li; {unclear}\",,\n") fails Problem.bad_name(2, unclear, _)
+}
+
+test "several people are never read as one, if their commas show it" (choices: List<u8>) {
+  people = ["Al Roy", "B. Li", "Ng, Cy", "Fox", "Di Fox Jr.", "Wu, E."]
+  list = choices.first_items(5).map(choice => people[choice % people.size]) + ["Ng, Cy", "Al Roy"]
+  written = list.join(each(",", ", ")) + each(endings)
+  expect read("{header}\"{written}\",,,\n") fails Problem.bad_name(2, written, _)
+  expect read("{header}Chen,\"{written}\",,\n") fails Problem.bad_name(2, written, _)
+}
