@@ -7,7 +7,6 @@
   papers score, so every merge rests on a single link that the curator can be shown.
 - **Should marks outlast a run?** The spec only loads records, so no file is written.
 - **Should other ways to write a name be understood, or refused?** They're misread with no warning:
-  - "Chen W" has the surname W.
   - "JP Smith" is a full name, which conflicts with "John Paul Smith". Case doesn't count, so JP
     can't be told from a name such as Al.
   - Coauthors with commas between them, and no semicolons, are one person.
@@ -35,6 +34,9 @@
 - Jr, Sr, II, III or IV is a suffix if the name has two other words, and it's the last word, or the
   last of several before the first comma. The rest is read as usual, without any comma just before
   the suffix, and so may have a suffix too: "Al Roy Jr. III" is a Roy, whose suffix is both of them.
+- Once any suffix and "et al." are set aside, an author or coauthor is a bad record if it has no
+  comma and ends in an initial, or has two commas or more. "Chen J-P" ends in one, and "Kim Min-A"
+  doesn't. The message gives the line, the name and how to write it.
 - Different suffixes conflict. A suffix on only one name conflicts with nothing, but that pair gets
   15 points at most for its names.
 - Names and institutions are compared without case, extra spaces or invisible characters, and all

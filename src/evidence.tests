@@ -88,7 +88,7 @@ test "how a record was typed never changes its score" (pieces: List<(u8, u8)>) {
     typed.add(ways[way % ways.size])
   }
 
-  record = "Jo_n Ro_y,Bo_b Le_e,Al_der,"
+  record = "Jo_n Ro_yce,Bo_b Le_wis,Al_der,"
   expect score(record.replace("_", plain), record.replace("_", typed)) == 25 + 20 + 20
 }
 

@@ -68,6 +68,16 @@ test "each kind of bad file has its own message" {
       "{header}a,Roy,,,\nb,Anonymous,,,\n",
       "line 3: the name Anonymous is a placeholder, so name the author or leave the paper out",
     ),
+    (
+      "{header}a,Li,Al Roy; Ng C.,,\n",
+      `line 2: the name "Ng C." ends in an initial, so put its surname last or before a comma, `
+        + "as in W. Chen or Chen, W.",
+    ),
+    (
+      "{header}a,\"Li, Jr., Bo\",,,\n",
+      `line 2: the name "Li, Jr., Bo" has two commas or more, so write names as Al Roy or `
+        + "Roy, Al, with semicolons between them",
+    ),
     ("{header}a,Roy,,,\na,Li,,,\n", "line 3: an earlier paper also has the id a"),
   )
   give_file(contents)

@@ -18,10 +18,18 @@ pub type Agreement =
   | conflicting
 
 // Why some text isn't one person's name.
-pub table Flaw | message: LogLine {
-  blank        | "has no surname"
-  no_surname   | "has no surname"
-  placeholder  | "is a placeholder, so name the author or leave the paper out"
+pub type Flaw = blank | no_surname | placeholder | ends_in_initial | several_commas
+
+// What to say after "the name …".
+pub fn Flaw.message(self) -> LogLine {
+  match self {
+    :blank | :no_surname => "has no surname"
+    :placeholder => "is a placeholder, so name the author or leave the paper out"
+    :ends_in_initial =>
+      "ends in an initial, so put its surname last or before a comma, as in W. Chen or Chen, W."
+    :several_commas =>
+      "has two commas or more, so write names as Al Roy or Roy, Al, with semicolons between them"
+  }
 }
 
 // Reads "Wei Chen", "W. Chen" or "Chen, Wei", or fails with a Flaw.
@@ -34,9 +42,11 @@ pub fn Name.read(text: Str) -> Name {
   last_word = words.last() else fail Flaw.no_surname
   if spelling.is_placeholder(folded) { fail Flaw.placeholder }
   if after_comma is some(given) {
+    if given.has(',') { fail Flaw.several_commas }
     return from_parts(written, words.join(" "), words_of(given), suffix)
   }
 
+  if is_all_initials(last_word) { fail Flaw.ends_in_initial }
   from_parts(written, last_word, words[..words.size - 1], suffix)
 }
 
@@ -116,6 +126,12 @@ fn Name.is_spelled_out(self) -> Bool { @given.any(name => not is_initial(name)) 
 
 fn could_match(a: Str, b: Str) -> Bool {
   a == b or is_initial(a) and b.starts_with(a) or is_initial(b) and a.starts_with(b)
+}
+
+// As W and J-P are, but not Min-A.
+fn is_all_initials(word: Str) -> Bool {
+  parts = word.split('-').filter(part => not part.is_empty())
+  not parts.is_empty() and parts.all(part => is_initial(part))
 }
 
 // One letter, with any accents that follow it. In a script without capitals, such as Chinese, one

@@ -54,6 +54,12 @@ test "a word that only looks like a suffix or et al. is part of the name" {
   expect found.surname == surname and found.given.join(" ") == given and found.suffix == ""
 }
 
+test "a name that only looks as if it ends in an initial is read" {
+  (written, surname) =
+    each(("Chen WM", "wm"), ("Kim Min-A", "min-a"), ("陈 伟", "伟"), ("X, Al", "x"))
+  expect name(written).surname == surname
+}
+
 test "full names are the same however they're written" {
   expect compare("Wei Chen", each("Wei Chen", "CHEN, Wei", "wei\u{a0}chen")) == :same
   expect compare("Wei-Ming Chen", each("Weiming Chen", "Wei Ming Chen")) == :same
@@ -123,6 +129,10 @@ test "any text is read or refused" (text: Text) {
 }
 
 test "a name's key has just the letters of its surname and given names" (text: Text) {
-  found = name("Roy, {text}{each("", " Wei-Ming J.")}")
+  found = Name.read("Roy, {text}{each("", " Wei-Ming J.")}") catch :several_commas {
+    expect text.has(',')
+    return
+  }
+
   expect found.key.replace(" ", "") == "roy,{found.given.join("")}"
 }

@@ -44,7 +44,7 @@ pub Problem is Shown {
     match self {
       :missing_column(column) => "the first line has no column called {column}"
       :no_papers => "there are no papers"
-      :bad_name(line, name, flaw) => "line {line}: the name {name} {flaw.message}"
+      :bad_name(line, name, flaw) => "line {line}: the name {name} {flaw.message()}"
       :bad_year(line, year) => "line {line}: the year {year} isn't a number from 0 to 9999"
       :repeated_id(line, id) => "line {line}: an earlier paper also has the id {id}"
     }
