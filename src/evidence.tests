@@ -170,3 +170,7 @@ test "an initial may follow a comma, and a placeholder may end in one" {
   expect score(`"Chen, W",N.A.; Anonymous,Alder,2000`, "Wei Chen,Anonymous,Alder,2001")
     == 15 + 20 + 9
 }
+
+test "a fourth given name on one paper keeps two names from being the same" {
+  expect score("Ann Bea Cy Roy,,Alder,2000", "Ann Bea Cy Di Roy,,Alder,2000") == 45
+}
