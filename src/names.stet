@@ -4,13 +4,17 @@ import ./endings
 import ./spelling { words_of }
 
 // All but `written` are in a form that ignores case, dots and spacing.
-pub data Name {
-  written: Text,
-  surname: Text,
-  given: List<Text>,
-  suffix: Text,  // such as "jr", or "" if there's none
-  key: Text,     // the same for the same surname and given names, however they were written
+pub type Name {
+  pub readonly written: Text,
+  pub readonly surname: Text,
+  pub readonly given: List<Text>,
+  pub readonly suffix: Text,  // such as "jr", or "" if there's none
+  pub readonly key: Text,     // the same for one surname and given names, however they were written
 }
+  // But for its hyphens, the key is the surname, a comma and every letter of the given names.
+  claim unbroken(@key.bytes) == unbroken(@surname.bytes) + [','] + @given.join("").bytes
+
+spec fn unbroken(text: [u8]) -> [u8] { text.filter(byte => byte != '-') }
 
 pub type Agreement =
   | same        // the same surname and suffix, and the same given names in full
@@ -55,13 +59,18 @@ pub fn Name.read(text: Str) -> Name {
 fn from_parts(written: Str, surname: Str, given_words: [Str], suffix: Str) -> Name {
   var given = List<Text>(), key = "{surname},", was_initial = false
   for word in given_words {
+    invariant unbroken(key.bytes) == unbroken(surname.bytes) + [','] + given.join("").bytes
+
     letters = word.replace("-", "")
     if letters.is_empty() { continue }
-    if not given.is_empty() and is_initial(letters) != was_initial { key.push(' ') }
-    key.add(letters)
+    if not given.is_empty() and is_initial(letters) != was_initial { key.push('-') }
     was_initial = is_initial(letters)
     for part in word.split('-') {
-      if not part.is_empty() { given.push(part) }
+      invariant unbroken(key.bytes) == unbroken(surname.bytes) + [','] + given.join("").bytes
+
+      if part.is_empty() { continue }
+      given.push(part)
+      key.add(part)
     }
   }
 
@@ -86,13 +95,14 @@ pub fn agreement(a: Name, b: Name) -> Agreement {
   }
 
   // And such a clash is overlooked only if it's the same name with other breaks, as Wei-Ming is.
-  claim if result != :conflicting and a.key != b.key {
+  spec is_one_spelling = a.key == b.key and a.given.join("") == b.given.join("")
+  claim if result != :conflicting and not is_one_spelling {
     every at in 0..min(a.given.size, b.given.size) { not clash(a.given[at], b.given[at]) }
   }
 
   // Neither initials alone nor a suffix on just one name ever earns the points for a full name.
   claim if result == :same {
-    a.key == b.key
+    is_one_spelling
       and a.suffix == b.suffix
       and not a.given.all(name => is_initial(name))
       and not b.given.all(name => is_initial(name))

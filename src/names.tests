@@ -134,5 +134,5 @@ test "a name's key has just the letters of its surname and given names" (text: T
     return
   }
 
-  expect found.key.replace(" ", "") == "roy,{found.given.join("")}"
+  expect found.key.replace("-", "") == "roy,{found.given.join("")}"
 }
