@@ -127,7 +127,7 @@ test "the screen follows the marks when there are several already" (actions: Act
   set_time_limit(120s)
   sketches = List.filled_by(9, at => Sketch {
     name: at % 3,
-    coauthors: [at < 4, at % 2 == 0, at > 5, at % 3 == 1],
+    coauthors: [at < 4, at % 2 == 0, at > 5, at % 3 == 1, false],
     institution: at % 4,
     year: at % 6,
   })

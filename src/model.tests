@@ -5,23 +5,35 @@ import ./links { Link }
 
 // There are few choices for each field, so that chains and ties are common.
 type Choice = Int where 0 <= it <= 3
-type YearChoice = Int where 0 <= it <= 5
+type WideChoice = Int where 0 <= it <= 5
 
-pub data Sketch { name: Choice, coauthors: [Bool; 4], institution: Choice, year: YearChoice }
+pub data Sketch { name: WideChoice, coauthors: [Bool; 5], institution: Choice, year: WideChoice }
 
-const names = ["W. Chen", "Wei Chen", "Wen Chen", "W. Roy"]
-const people = ["Al Roy", "Bo Li", "Cy Ng", "Di Fox"]
+const names = ["W. Chen", "Wei Chen", "Wen Chen", "W. Roy", "Wei Chen Jr.", "Wei Chen Sr. et al."]
+const people = ["Al Roy", "Bo Li", "Cy Ng", "Di Fox", "Wen Chen"]
 const institutions = ["Alder", "Alder", "Tarn", ""]
 const years: [Int?; 6] = [2000, 2003, 2006, 2009, 2012, none]
 
 // The points for each two of `names`, or 0 if they conflict.
-const name_points = [[15, 15, 15, 0], [15, 25, 0, 0], [15, 0, 25, 0], [0, 0, 0, 15]]
+const name_points = [
+  [15, 15, 15, 0, 15, 15],
+  [15, 25, 0, 0, 15, 15],
+  [15, 0, 25, 0, 0, 0],
+  [0, 0, 0, 15, 0, 0],
+  [15, 15, 0, 0, 25, 0],
+  [15, 15, 0, 0, 0, 25],
+]
+
+// A coauthor who could be the paper's own author is ignored.
+fn Sketch.has_coauthor(self, at: Size) -> Bool {
+  @coauthors[at] and not (people[at] == "Wen Chen" and names[@name] is "W. Chen" | "Wen Chen")
+}
 
 // From one to ten papers.
 pub type Library { pub readonly sketches: List<Sketch> }
 
 pub fn Library.new(drawn: [Sketch]) -> Library {
-  first = Sketch { name: 0, coauthors: [true, false, false, false], institution: 0, year: 0 }
+  first = Sketch { name: 0, coauthors: [true, false, false, false, false], institution: 0, year: 0 }
   Library { sketches: [first] + drawn.first_items(9) }
 }
 
@@ -46,7 +58,7 @@ fn score(a: Sketch, b: Sketch) -> Int? {
   var points = name_points[a.name][b.name]
   if points == 0 { return none }
   for at in 0..people.size {
-    if a.coauthors[at] and b.coauthors[at] { points += 20 }
+    if a.has_coauthor(at) and b.has_coauthor(at) { points += 20 }
   }
 
   institution = institutions[a.institution]
