@@ -7,26 +7,38 @@ import ./styles
 // An id is never cut down to fewer characters than this.
 const min_characters = 5
 
-type Role = words | filler | id
-
-pub type Piece { role: Role, run: Run }
+// Only an id's `min_width` is less than its `width`.
+pub type Piece { run: Run, width: Int, min_width: Int, is_filler: Bool = false }
 
 pub fn words(text: Str, style: Style = styles.plain) -> Piece {
-  Piece { role: :words, run: Run { text, style } }
+  width = unicode.display_width(text)
+  Piece { run: Run { text, style }, width, min_width: width }
 }
 
 // Text that's left out if there would otherwise be no room for the line's ids.
 pub fn filler(text: Str, style: Style = styles.plain) -> Piece {
-  Piece { role: :filler, run: Run { text, style } }
+  Piece { ..words(text, style), is_filler: true }
 }
 
 pub fn id(text: Str, style: Style = styles.plain) -> Piece {
-  Piece { role: :id, run: Run { text: printable(text), style } }
+  whole = words(printable(text), style)
+  shortest = "…{last_characters(whole.run.text, min_characters)}"
+  Piece { ..whole, min_width: min(whole.width, unicode.display_width(shortest)) }
+}
+
+fn last_characters(text: Str, count: Size) -> Str {
+  var start = text.size
+  for _ in 0..count {
+    if start > 0 { start = unicode.grapheme_start(text, start - 1) }
+  }
+
+  text[start..]
 }
 
 // A control character has no width, but the screen draws something for it, which has to be
 // measured.
 fn printable(text: Str) -> Text {
+  if not text.chars.any(char => char.is_unsafe_to_print()) { return text }
   var shown = ""
   for char in text.chars {
     is_control = char.is_unsafe_to_print() and not unicode.is_default_ignorable(char)
@@ -45,28 +57,20 @@ pub fn show(pieces: [Piece]) {
 
 // Shortens the longest ids until the line fits. It's still too wide if even their ends don't.
 pub fn fit(pieces: [Piece], width: Size) -> List<Run> {
-  has_room = width_at(pieces, id_columns: 0) <= width
-  kept = pieces.filter(piece => has_room or piece.role != :filler)
-  choices = List.filled_by(width, at => at + 1)
-  id_columns = choices.partition_point(columns => width_at(kept, columns) <= width)
-  kept.map(piece => Run { ..piece.run, text: piece.text_at(id_columns) })
+  has_room = pieces.sum(piece => piece.min_width) <= width
+  kept = pieces.filter(piece => has_room or not piece.is_filler)
+  var id_columns = width
+  while id_columns > 0 and kept.sum(piece => piece.width_at(id_columns)) > width { id_columns -= 1 }
+  kept.map(piece => {
+    Run { ..piece.run, text: unicode.truncate_start(piece.run.text, piece.width_at(id_columns)) }
+  })
 }
 
-fn width_at(pieces: [Piece], id_columns: Size) -> Int {
-  pieces.sum(piece => unicode.display_width(piece.text_at(id_columns)))
-}
-
-fn Piece.text_at(self, id_columns: Size) -> Text {
-  if @role != :id { return @run.text }
-  end = unicode.graphemes(@run.text).list().last_items(min_characters).join("")
-  shorten(@run.text, max(id_columns, unicode.display_width("…{end}")))
-}
+fn Piece.width_at(self, id_columns: Size) -> Int { id_columns.clamp(@min_width, @width) }
 
 // Whether the line fits once its ids are as short as they may be, and its filler is left out.
 pub fn can_fit(pieces: [Piece], width: Size) -> Bool {
-  width_at(pieces.filter(piece => piece.role != :filler), id_columns: 0) <= width
+  pieces.sum(piece => if piece.is_filler { 0 } else { piece.min_width }) <= width
 }
 
-pub fn full_width(pieces: [Piece]) -> Int {
-  pieces.sum(piece => unicode.display_width(piece.run.text))
-}
+pub fn full_width(pieces: [Piece]) -> Int { pieces.sum(piece => piece.width) }
