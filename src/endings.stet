@@ -4,10 +4,9 @@ import ./spelling { is_word_break, words_of }
 
 const suffixes: List<Text> = ["jr", "sr", "ii", "iii", "iv"]
 
-// Returns a folded name without its endings, and its suffix, which is "" if it has none. What's
-// left after one ending is read in the same way, so that the Jr of "Al Roy Jr. III" is no surname
-// either.
-pub fn set_aside(folded: Str) -> (Text, Text) {
+// Returns a folded name without its endings, and its suffix. What's left after one ending is read
+// in the same way, so that the Jr of "Al Roy Jr. III" is no surname either.
+pub fn set_aside(folded: Str) -> (Text, Text?) {
   var name = "{folded}", found = List<Text>()
   loop {
     if without_et_al(name) is some(rest) {
@@ -16,7 +15,7 @@ pub fn set_aside(folded: Str) -> (Text, Text) {
       found.push_unique(suffix)
       name = rest
     } else {
-      return (name, found.sorted().join(" "))
+      return (name, if found.is_empty() { none } else { found.sorted().join(" ") })
     }
   }
 }

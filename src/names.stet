@@ -8,8 +8,8 @@ pub type Name {
   pub readonly written: Text,
   pub readonly surname: Text,
   pub readonly given: List<Text>,
-  pub readonly suffix: Text,  // such as "jr", or "" if there's none
-  pub readonly key: Text,     // the same for one surname and given names, however they were written
+  pub readonly suffix: Text?,  // such as "jr"
+  pub readonly key: Text,  // the same for one surname and given names, however they were written
 }
   // But for its hyphens, the key is the surname, a comma and every letter of the given names.
   claim unbroken(@key.bytes) == unbroken(@surname.bytes) + [','] + @given.join("").bytes
@@ -56,7 +56,7 @@ pub fn Name.read(text: Str) -> Name {
 
 // The key runs names together, and initials together, but never the one with the other. So Wei Ming
 // is Weiming and J. P. is JP, but Paul A. isn't Paula. A word such as Min-A is all one name.
-fn from_parts(written: Str, surname: Str, given_words: [Str], suffix: Str) -> Name {
+fn from_parts(written: Str, surname: Str, given_words: [Str], take suffix: Text?) -> Name {
   var given = List<Text>(), key = "{surname},", was_initial = false
   for word in given_words {
     invariant unbroken(key.bytes) == unbroken(surname.bytes) + [','] + given.join("").bytes
@@ -79,14 +79,14 @@ fn from_parts(written: Str, surname: Str, given_words: [Str], suffix: Str) -> Na
 
 // The same for two names that are the same in whole, suffix included.
 pub fn Name.whole_key(self) -> Text {
-  if @suffix.is_empty() { @key } else { "{@key},{@suffix}" }
+  if @suffix is some(suffix) { "{@key},{suffix}" } else { @key }
 }
 
 pub fn agreement(a: Name, b: Name) -> Agreement {
   claim if a.surname != b.surname { result == :conflicting }
 
   // Different suffixes conflict.
-  spec suffixes_clash = a.suffix != "" and b.suffix != "" and a.suffix != b.suffix
+  spec suffixes_clash = a.suffix is not none and b.suffix is not none and a.suffix != b.suffix
   claim if suffixes_clash { result == :conflicting }
 
   // Otherwise, namesakes conflict only over a given name that both of them have.
@@ -109,13 +109,9 @@ pub fn agreement(a: Name, b: Name) -> Agreement {
   }
 
   if a.surname != b.surname { return :conflicting }
-  is_same_suffix = a.suffix == b.suffix
-  if not is_same_suffix and not a.suffix.is_empty() and not b.suffix.is_empty() {
-    return :conflicting
-  }
-
+  if a.suffix is some(x) and b.suffix is some(y) and x != y { return :conflicting }
   if a.key == b.key and (a.given == b.given or a.given.size != b.given.size) {
-    is_in_full = is_same_suffix and a.is_spelled_out() and b.is_spelled_out()
+    is_in_full = a.suffix == b.suffix and a.is_spelled_out() and b.is_spelled_out()
     return if is_in_full { :same } else { :compatible }
   }
 

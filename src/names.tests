@@ -9,7 +9,7 @@ test "a name is read with its surname last, or before a comma" {
     written: "Wei-Ming  Chen",
     surname: "chen",
     given: ["wei", "ming"],
-    suffix: "",
+    suffix: none,
     key: "chen,weiming",
   }
 
@@ -17,7 +17,7 @@ test "a name is read with its surname last, or before a comma" {
     written: "van der Berg, J.P.",
     surname: "van der berg",
     given: ["j", "p"],
-    suffix: "",
+    suffix: none,
     key: "van der berg,jp",
   }
 
@@ -51,7 +51,7 @@ test "a word that only looks like a suffix or et al. is part of the name" {
     ("Janet Al", "al", "janet"),
   )
   found = name(written)
-  expect found.surname == surname and found.given.join(" ") == given and found.suffix == ""
+  expect found.surname == surname and found.given.join(" ") == given and found.suffix is none
 }
 
 test "a name that only looks as if it ends in an initial is read" {
