@@ -77,6 +77,15 @@ fn main() {
     ("dr", "With 1 mark, the merges end in 5 profiles."),
   ])
 
+  dois = List.filled_by(2, at => "10.1016/j.jembe.2019.{151201 + at},Wei Chen,,Alder,2010\n")
+  io.save("dois.csv", "id,name,coauthors,institution,year\n{dois.join("")}")
+  :started(on_dois) = exec.start("{program} dois.csv", options) else panic("it didn't start")
+  play(on_dois, [
+    ("", "…2019.151202 Wei Chen"),
+    (" \x1b[B j", "55 points link …51201 and …51202"),
+    ("d", "…51201 ≠ …51202 …51201╳55╳…51202"),
+  ])
+
   io.save("crowded.csv", crowded_records())
   :started(on_crowd) = exec.start("{program} crowded.csv", options) else panic("it didn't start")
   var steps: List<(Text, Text)> = [
