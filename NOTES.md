@@ -1,17 +1,12 @@
 # Notes
 
 ## Open questions about the spec
-- **Can a paper have more than one author entry?** The spec speaks of "each paper's author entry",
-  so a record has one, and its coauthors are only evidence.
-- **How similar are two groups?** The spec doesn't say. They score what their most similar two
-  papers score, so every merge rests on a single link that the curator can be shown.
-- **Should marks outlast a run?** The spec only loads records, so no file is written.
-- **Should other ways to write a name be understood, or refused?** They're misread with no warning:
-  - "JP Smith" is a full name, which conflicts with "John Paul Smith". Case doesn't count, so JP
-    can't be told from a name such as Al.
-  - Coauthors with commas between them, and no semicolons, are one person.
-- **Should Wei-Ming J. Chen match Weiming Chen, and should the coauthor A. L. Roy match Al Roy?**
-  The first two conflict, and the second two match. Parting those would also part J. P. from JP.
+- **Should a surname of several words be recognized without its comma?** "Jo van der Berg" has the
+  surname Berg, and so conflicts with "van der Berg, Jo". If the one is pasted among the coauthors
+  of the other, it isn't ignored, though it's the paper's own author.
+- **Should other words after a surname be understood, or refused?** "Smith Jr." has just one other
+  word, so its surname is Jr. "John Smith PhD" and "John Smith (Jr)" also have their last word as
+  the surname, so either can be linked to a John S. Miller with the same ending.
 
 ## Rules that must always hold
 1. Each paper's author entry is in exactly one profile at every step.
@@ -27,6 +22,8 @@
 11. However long the ids are, I can see both ends of the weak link.
 
 ## Other rules that a user would notice
+- A paper has one author entry, and its coauthors are only evidence.
+- No file is written, so marks don't outlast a run.
 - Of links with equal scores, the one whose later paper is first in the file goes first, and then
   the one whose earlier paper is.
 - A surname is the last word of a name, or all that's before its comma. So write "van der Berg, Jo".

@@ -24,12 +24,16 @@ In the sample, a kelp ecologist and a cryptographer have been rolled into one pr
 A file is UTF-8 CSV with a row for each paper. It needs the columns `name`, `coauthors` (separated
 by semicolons), `institution` and `year`, and may have `id` and `title`. Only the name has to be
 filled in. Write it as `Wei Chen`, `W. Chen` or `"Chen, Wei"`. Without a comma the last word is
-the surname, so leave off any `Jr.`, and don't write `Chen W`. Set initials apart, as in `J. P.`
+the surname. A suffix (Jr, Sr, II, III or IV) and a closing `et al.` are understood.
+
+A file is refused, with the line to mend, if an author or coauthor is written like `Chen W` or has
+two commas or more, or if an author is a placeholder such as `Anonymous` or `N/A`. A coauthor who
+could be the paper's own author is ignored.
 
 | Two papers have | Points |
 |-|-|
 | the same full name | 25 |
-| or names that could be the same, as W. Chen and Wei Chen | 15 |
+| or names that could be the same, as W. Chen and Wei Chen, or with a suffix on just one | 15 |
 | a coauthor in common | 20 each |
 | the same institution | 20 |
 | the same year | 10, less 1 for each year apart, down to 0 |
@@ -43,6 +47,16 @@ Every two papers with one surname are compared, coauthor by coauthor. 10,000 of 
 3,000 that are all linked to each other take about 200 MB. With ten papers to a surname, 800,000
 load in about 3 seconds and take 600 MB.
 
+## Limits
+The input can't settle these, so they get no warning:
+- `JP Smith` is a full name, which conflicts with John Paul Smith. Write `J. P. Smith`.
+- `Chen WM` has the surname WM. Write `"Chen, W. M."`.
+- The coauthors `"Al Roy, Bo Li"` are one person. Put a semicolon between them.
+
+A long id, such as a DOI, is shortened to its end, which may be just five characters. So ids that
+end alike can look alike. The selected paper's line has as much of its id as the screen can hold,
+and the summary has whole ids.
+
 ## What's proved
 These hold for any papers and any marks:
 - Each paper is in exactly one profile at every step, and has exactly one row in the list.
@@ -52,8 +66,11 @@ These hold for any papers and any marks:
 - Two papers are linked just when their names don't conflict and they have 40 points by the table
   above, and the link has those points. No such link is missed, and no other is invented.
 - Two papers are never linked unless they share a surname, and a coauthor or an institution too.
-- Names with one surname conflict only if two of their given names differ, and neither is the
-  other's initial. Initials alone never count as a full name, if they're set apart.
+- Names with different suffixes conflict. Otherwise, names with one surname conflict only if two of
+  their given names differ, and neither is the other's initial.
+- Two names are the same in full only if they have the same suffix or none, and all the same letters
+  in their given names. Initials alone never count as a full name, if they're set apart.
+- A coauthor earns points only if the name conflicts with that of the paper's own author.
 - The runner-up is the best other merge that was permitted, and there is one whenever there can be.
 - A jump goes to the first step at which the two picked papers share a profile. If there's none, the
   step doesn't change.
@@ -64,15 +81,17 @@ These hold for any papers and any marks:
 - The link that a mark blocks is the strongest between its two papers' profiles.
 - The profiles chosen for the summary are just the final ones that hold a marked paper.
 
-The proofs begin at the records as they were read, and stop at the values that are drawn or printed.
-So these are only tested:
-- Reading the file, splitting a name, what counts as an initial, which spellings are the same name
-  or institution, leaving the author out of the coauthors, and ignoring placeholders such as N/A.
-  Names that are the same in full get 25 points and not 15, but that's only tested too.
+The proofs begin once names have been split, and stop at the values that are drawn or printed. So
+these are only tested:
+- Reading the file, splitting a name, setting aside its suffix and "et al.", and which names are
+  refused. So it's only tested that no suffix or "et al." is taken for a surname.
+- What counts as an initial or a placeholder, which spellings are the same name or institution, and
+  that every coauthor who can't be the author is kept. Names that are the same in full get 25 points
+  and not 15, but that's only tested too.
 - The order of ties, the chain between two picks, and the step that a mark or a replay goes to.
 - That a profile is never split over two brackets, and the colors of a merge's two sides.
 - Which command each key runs, which papers are picked, finding a paper, and all the text of the
-  screen and the summary.
+  screen and the summary, including that a long id keeps its end.
 
 A plain model, which scores papers by itself and keeps its own list of the curator's marks, is
 compared with the merges, the summary and the screen, on generated records and keys.
