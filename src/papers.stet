@@ -19,11 +19,15 @@ pub type Paper {
   pub readonly title: Text,
 }
   // Only these coauthors earn points, and none of them could be the paper's own author.
-  claim every key, written in @coauthors {
+  claim are_other_people(@coauthors, @author)
+
+spec fn are_other_people(coauthors: Map<Text, Text>, author: Name) -> Bool {
+  every key, written in coauthors {
     Name.read(written) succeeds
       and Name.read(written).whole_key() == key
-      and names.agreement(Name.read(written), @author) == :conflicting
+      and names.agreement(Name.read(written), author) == :conflicting
   }
+}
 
 // Whether the id, name, institution or title contains this text, however it was typed.
 pub fn Paper.mentions(self, text: Str) -> Bool {
@@ -91,8 +95,12 @@ fn read_row(row: csv.Reader, default_id: Str) -> Paper {
 fn cell(row: csv.Reader, column: Str) -> Text { unicode.trim(row.get(column) else "") }
 
 fn read_coauthors(row: csv.Reader, author: Name) -> Map<Text, Text> {
+  claim if succeeds { are_other_people(result, author) }
+
   var coauthors = Map<Text, Text>()
   for entry in cell(row, "coauthors").split(';') {
+    invariant are_other_people(coauthors, author)
+
     written = unicode.trim(entry)
     coauthor = Name.read(written) catch flaw {
       if flaw is :blank | :placeholder { continue }
