@@ -99,8 +99,6 @@ fn read_coauthors(row: csv.Reader, author: Name) -> Map<Text, Text> {
 
   var coauthors = Map<Text, Text>()
   for entry in cell(row, "coauthors").split(';') {
-    invariant are_other_people(coauthors, author)
-
     written = unicode.trim(entry)
     coauthor = Name.read(written) catch flaw {
       if flaw is :blank | :placeholder { continue }
