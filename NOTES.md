@@ -1,29 +1,41 @@
 # Notes
 
 ## Open questions about the spec
-- **Should a surname of several words be recognized without its comma?** "Jo van der Berg" has the
-  surname Berg, and so conflicts with "van der Berg, Jo". If the one is pasted among the coauthors
-  of the other, it isn't ignored, though it's the paper's own author.
-- **Should other words after a surname be understood, or refused?** "Smith Jr." has just one other
-  word, so its surname is Jr. "John Smith PhD" and "John Smith (Jr)" also have their last word as
-  the surname, so either can be linked to a John S. Miller with the same ending.
+None.
 
 ## Rules that must always hold
 1. Each paper's author entry is in exactly one profile at every step.
 2. Entries marked as different people never end up together, even through a chain of merges.
-3. The highest-scoring permitted merge always goes first.
+3. The highest-scoring permitted merge always goes first. A same-person mark outranks every score,
+   and an older one outranks a newer.
 4. The runner-up is the best other merge that was permitted at that step.
 5. A jump lands on the very merge that joined my two papers.
-6. Sharing a name is never enough to link two papers, and different surnames are never linked.
-7. A mark stays in force until I take that very mark away.
+6. Sharing a name is never enough to link two papers, and only my own mark links different surnames.
+7. A mark stays in force until I take that very mark away. It only waits while a paper is absent.
 8. Two papers whose names don't conflict are always linked if they have the points.
 9. A coauthor who could be the paper's own author never earns a point.
 10. No suffix or "et al." ever links two papers with different surnames.
 11. However long the ids are, I can see both ends of the weak link.
+12. Papers that I've marked as the same person always end in one profile.
+13. A mark that the screen has accepted is in my marks file until I take it away, and opening the
+    same records with that file gives the same merges.
+14. The output has every paper exactly once, in the profile that the last step shows.
 
 ## Other rules that a user would notice
 - A paper has one author entry, and its coauthors are only evidence.
-- No file is written, so marks don't outlast a run.
+- A same-person mark takes a step of its own, unless older ones have already joined its papers. It
+  has no points, so it's never the weakest link, and its runner-up has no margin. In the heading it
+  has the tallest bar.
+- `m` or `d` is refused if same-person marks alone would then join two papers marked as different.
+  So neither key turns a mark into the other kind. `u` never takes away a mark that waits.
+- Nothing is written without `--marks` or `--out`. No two of those and the records may be one file.
+- With `--marks`, every paper needs an id of its own, and a change that can't be saved is refused.
+- A mark that names an absent id waits, in its place in the file. It can't clash with another mark
+  until it's in force, but it's a bad row if its two ids are the same.
+- In a marks file, case counts, and blank lines and spaces around a cell don't. An empty file has a
+  bad header. A save keeps each row's ids in their order, and drops the repeats of a mark.
+- `--out` is written on `q` alone, with the final profiles. If that fails, the summary is still
+  printed, and the exit code is 1.
 - Of links with equal scores, the one whose later paper is first in the file goes first, and then
   the one whose earlier paper is.
 - A surname is the last word of a name, or all that's before its comma. So write "van der Berg, Jo".

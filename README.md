@@ -52,6 +52,9 @@ The input can't settle these, so they get no warning:
 - `JP Smith` is a full name, which conflicts with John Paul Smith. Write `J. P. Smith`.
 - `Chen WM` has the surname WM. Write `"Chen, W. M."`.
 - The coauthors `"Al Roy, Bo Li"` are one person. Put a semicolon between them.
+- A surname of several words needs its comma, among coauthors too. `Jo van der Berg` has the surname
+  Berg, so it isn't taken for `"van der Berg, Jo"`, and earns points as that author's coauthor.
+- `Smith Jr.`, `John Smith PhD` and `John Smith (Jr)` have their last word as the surname.
 
 A long id, such as a DOI, is shortened to its end, which may be just five characters. So ids that
 end alike can look alike. The selected paper's line has as much of its id as the screen can hold,
