@@ -42,7 +42,10 @@ pub fn App.new(take papers: List<Paper>) -> App {
   require not papers.is_empty()
   claim identical(result.papers.value, old papers) and result.history.marks.is_empty()
 
-  history = History(Frozen.of(Links.among(papers)), [])
+  history = History(Frozen.of(Links.among(papers)), []) catch _ {
+    panic("there are no marks to clash")
+  }
+
   scene = Scene.at(history, 0)
   App { papers: Frozen.of(papers), history: Frozen.of(history), scene: Frozen.of(scene) }
 }
@@ -148,7 +151,7 @@ pub fn App.jump(edit self) {
 pub fn App.toggle_mark(edit self) {
   spec before = old @history.marks
   claim if old @picks is [a, b] {
-    picked = Mark { a: min(a, b), b: max(a, b) }
+    picked = Mark { a: min(a, b), b: max(a, b), verdict: :different }
     @history.marks
       == if before.has(picked) { before.filter(mark => mark != picked) } else { before + [picked] }
   } else {
@@ -160,7 +163,7 @@ pub fn App.toggle_mark(edit self) {
     return
   }
 
-  mark = Mark { a: min(a, b), b: max(a, b) }
+  mark = Mark { a: min(a, b), b: max(a, b), verdict: :different }
   if @history.marks.has(mark) { return @remove_mark(mark) }
 
   (outcome, hint) = if @history.joining_step(a, b) is some(step) {
@@ -195,7 +198,7 @@ fn App.use_marks(edit self, take marks: List<Mark>) {
   proved require every mark in marks { marks.count_of(mark) == 1 }
   claim @history.marks == old marks
 
-  history = History(@history.links, marks)
+  history = History(@history.links, marks) catch _ { panic("only same-person marks cause a clash") }
   var agreed = 0
   while agreed < history.merges.size and @history.merges.get(agreed) == history.merges[agreed] {
     agreed += 1

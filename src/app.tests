@@ -1,6 +1,6 @@
 // Whole sessions, typed as keys and read back from the screen. The model keeps its own record of
 // what the curator marked, and never looks at the program's.
-import ./links { Link }
+import ./history { MergeLink }
 import ./model { Library, Sketch, Step }
 import ./screen { Screen, left, listed_marks, listed_profiles, right, side_panels }
 
@@ -42,7 +42,7 @@ fn Curator.act(edit self, action: Action) -> Text {
       return "/{id(paper)}\r "
     }
     :mark => if @picks is [a, b] {
-      mark = Mark { a: min(a, b), b: max(a, b) }
+      mark = Mark { a: min(a, b), b: max(a, b), verdict: :different }
       if @marks.find(mark) is some(at) { _ = @marks.remove(at) } else { @marks.push(mark) }
     }
     :undo => _ = @marks.pop()
@@ -81,7 +81,10 @@ fn Curator.merge_again(edit self) {
   while before.get(@step + 1) == after.get(@step + 1) { @step += 1 }
 }
 
-fn link_line(link: Link) -> Text { "{link.score} points link {id(link.a)} and {id(link.b)}" }
+fn link_line(link: MergeLink) -> Text {
+  pair = "{id(link.a)} and {id(link.b)}"
+  if link.score is some(score) { "{score} points link {pair}" } else { "links {pair}" }
+}
 
 fn Curator.mark_line(self, mark: Mark) -> Text {
   pair = "{id(mark.a)} ≠ {id(mark.b)}"

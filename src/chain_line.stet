@@ -15,37 +15,35 @@ fn pieces(app: App, width: Size) -> List<Piece> {
     [] => [words(" Pick two papers to see the chain that links them.", styles.muted)]
     [only] => stop(app, only) + [words(" is picked. Pick another.", styles.muted)]
     [from, to, ..] => {
-      // Scores never rise from one merge to the next, so the latest is the weakest.
-      weakest = app.chain.find_max_by(hop => hop.step)
+      // Marks merge first and then scores never rise, so the latest is the weakest, if it's scored.
+      latest = app.chain.find_max_by(hop => hop.step)
         else return stop(app, from) + [words(" stays apart from")] + stop(app, to)
 
       var reach = 0
       while reach < app.chain.size
-          and id_line.full_width(excerpt(app, weakest, reach + 1)) <= width {
+          and id_line.full_width(excerpt(app, latest, reach + 1)) <= width {
         reach += 1
       }
 
-      excerpt(app, weakest, reach)
+      excerpt(app, latest, reach)
     }
   }
 }
 
-// Draws both ends of the chain, and the hops that are within `reach` of its weakest.
-fn excerpt(app: App, weakest: Size, reach: Size) -> List<Piece> {
-  (first, end) = (max(weakest - reach, 0), min(weakest + reach + 1, app.chain.size))
+// Draws both ends of the chain, and the hops that are within `reach` of its latest.
+fn excerpt(app: App, latest: Size, reach: Size) -> List<Piece> {
+  (first, end) = (max(latest - reach, 0), min(latest + reach + 1, app.chain.size))
   gap = words(" …", styles.muted)
   var line = stop(app, app.picks[0])
   if first > 0 { line.append([gap] + stop(app, app.chain[first - 1].paper)) }
   for at in first..end {
     hop = app.chain[at]
-    score = app.history.merges[hop.step - 1].link.score
-    line.push(
-      if at == weakest {
-        words(" ╳{score}╳", styles.weak)
-      } else {
-        words(" ─{score}─", styles.muted)
-      }
-    )
+    line.push(match app.history.merges[hop.step - 1].link.score {
+      none => words(" ═══", styles.strong)
+      some(score) if at == latest => words(" ╳{score}╳", styles.weak)
+      some(score) => words(" ─{score}─", styles.muted)
+    })
+
     line.append(stop(app, hop.paper))
   }
 

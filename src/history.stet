@@ -4,11 +4,23 @@
 // profile is known by its first paper.
 import ./links { Link, Links }
 
-// The curator's word that two papers are by different people.
-pub data Mark { a: Size, b: Size } where a < b
+pub type Verdict = same | different
+
+// The curator's word that two papers are by the same person, or by different people.
+pub data Mark { a: Size, b: Size, verdict: Verdict } where a < b
+
+// Same-person marks alone would join the two papers that `apart` marks as different.
+pub data Clash { apart: Mark }
+
+// What a merge rests on. It has no score if it's the curator's mark.
+pub data MergeLink { a: Size, b: Size, score: Int? }
+
+fn scored(link: Link) -> MergeLink { MergeLink { a: link.a, b: link.b, score: link.score } }
+
+fn marked(mark: Mark) -> MergeLink { MergeLink { a: mark.a, b: mark.b, score: none } }
 
 // `link` joins the profile `absorbed` to the profile `kept`.
-pub data Merge { link: Link, kept: Size, absorbed: Size }
+pub data Merge { link: MergeLink, kept: Size, absorbed: Size }
 
 pub type History {
   pub readonly links: Frozen<Links>,
@@ -21,9 +33,12 @@ pub type History {
   // Entries marked as different people are never together.
   claim every step in 0..=@merges.size { keeps_apart(@marks, @merges[..step]) }
 
-  // The highest-scoring permitted merge always goes first, until none is left.
+  // Entries marked as the same person end up together.
+  claim keeps_together(@marks, @merges)
+
+  // The highest-ranking permitted merge always goes first, until none is left.
   claim every step, merge in @merges { is_best(@links.ranked, @marks, @merges[..step], merge) }
-  claim every link in @links.ranked { not is_permitted(@marks, @merges, link) }
+  claim every link in @links.ranked { not is_permitted(@marks, @merges, scored(link)) }
 
 // The profile that a paper is in after these merges.
 pub spec fn profile_after(merges: [Merge], paper: Int) -> Int {
@@ -40,54 +55,117 @@ pub spec fn are_together(merges: [Merge], a: Int, b: Int) -> Bool {
 }
 
 spec fn keeps_apart(marks: [Mark], merges: [Merge]) -> Bool {
-  every mark in marks { not are_together(merges, mark.a, mark.b) }
+  every mark in marks {
+    if mark.verdict == :different { not are_together(merges, mark.a, mark.b) }
+  }
+}
+
+pub spec fn keeps_together(marks: [Mark], merges: [Merge]) -> Bool {
+  every mark in marks {
+    if mark.verdict == :same { are_together(merges, mark.a, mark.b) }
+  }
+}
+
+// `apart` marks two papers as different, yet any merges that follow the same-person marks join
+// them.
+pub spec fn is_clash(marks: [Mark], apart: Mark) -> Bool {
+  marks.has(apart) and apart.verdict == :different and every merges: List<Merge> {
+    if keeps_together(marks, merges) { are_together(merges, apart.a, apart.b) }
+  }
 }
 
 // The link runs between the profile of paper `a` and that of paper `b`.
-spec fn spans(merges: [Merge], link: Link, a: Int, b: Int) -> Bool {
+spec fn spans(merges: [Merge], link: MergeLink, a: Int, b: Int) -> Bool {
   are_together(merges, link.a, a) and are_together(merges, link.b, b)
     or are_together(merges, link.a, b) and are_together(merges, link.b, a)
 }
 
-spec fn is_permitted(marks: [Mark], merges: [Merge], link: Link) -> Bool {
-  not are_together(merges, link.a, link.b)
-    and every mark in marks { not spans(merges, link, mark.a, mark.b) }
+spec fn is_permitted(marks: [Mark], merges: [Merge], link: MergeLink) -> Bool {
+  not are_together(merges, link.a, link.b) and every mark in marks {
+    if mark.verdict == :different { not spans(merges, link, mark.a, mark.b) }
+  }
+}
+
+spec fn is_scored_in(links: [Link], link: MergeLink) -> Bool {
+  link.score is some(score) and links.has(Link { a: link.a, b: link.b, score })
+}
+
+spec fn is_marked_in(marks: [Mark], link: MergeLink) -> Bool {
+  any mark in marks { mark.verdict == :same and link == marked(mark) }
+}
+
+// A mark outranks every score.
+spec fn is_at_least(link: MergeLink, points: Int) -> Bool {
+  if link.score is some(score) { score >= points }
 }
 
 spec fn is_best(links: [Link], marks: [Mark], earlier: [Merge], merge: Merge) -> Bool {
   (a, b) = (profile_after(earlier, merge.link.a), profile_after(earlier, merge.link.b))
-  links.has(merge.link)
+  (is_marked_in(marks, merge.link) or is_scored_in(links, merge.link))
     and merge.kept == min(a, b)
     and merge.absorbed == max(a, b)
     and is_permitted(marks, earlier, merge.link)
+    and (every at, mark in marks {
+      if mark.verdict == :same and not are_together(earlier, mark.a, mark.b) {
+        is_marked_in(marks[..at + 1], merge.link)
+      }
+    })
     and every link in links {
-      if is_permitted(marks, earlier, link) { link.score <= merge.link.score }
+      if is_permitted(marks, earlier, scored(link)) { is_at_least(merge.link, link.score) }
     }
 }
 
-// Makes every merge that the marks permit.
+// Makes every merge that the marks call for or permit. Fails with a Clash if they can't all hold.
 pub fn History.new(take links: Frozen<Links>, take marks: List<Mark>) -> History {
   require marks.all(mark => mark.b < links.paper_count)
-  claim result.links == links and result.marks == marks
+  claim if succeeds { result.links == links and result.marks == marks }
+  claim if fails Clash { apart } { is_clash(marks, apart) }
 
-  var merges = List<Merge>(), profile_of = each_alone(links.paper_count)
-  var members: List<List<Size>> = List.filled_by(links.paper_count, paper => [paper])
+  var grouping = Grouping.by_marks(links.paper_count, marks)
 
   // Profiles only grow, so a link that's refused once stays refused, and one pass is enough.
   for at, link in links.ranked {
-    invariant profile_of.size == links.paper_count and is_assignment(merges, profile_of)
-    invariant lists_members(members, profile_of)
-    invariant every step in 0..=merges.size { keeps_apart(marks, merges[..step]) }
-    invariant every done in 0..at { not is_permitted(marks, merges, links.ranked[done]) }
+    invariant grouping.profile_of.size == links.paper_count
+    invariant every step in 0..=grouping.merges.size { keeps_apart(marks, grouping.merges[..step]) }
+    invariant every done in 0..at {
+      not is_permitted(marks, grouping.merges, scored(links.ranked[done]))
+    }
 
-    if not permits(marks, profile_of, link) { continue }
-    (a, b) = (profile_of[link.a], profile_of[link.b])
-    merge = Merge { link, kept: min(a, b), absorbed: max(a, b) }
-    apply(merge, edit profile_of, edit members)
-    merges.push(merge)
+    if permits(marks, grouping.profile_of, scored(link)) { grouping.merge(scored(link)) }
   }
 
-  History { links, marks, merges }
+  History { links, marks, merges: grouping.merges }
+}
+
+// The merges that have been made so far, and the profiles that they've led to.
+type Grouping { merges: List<Merge>, profile_of: List<Size>, members: List<List<Size>> }
+  claim is_assignment(@merges, @profile_of) and lists_members(@members, @profile_of)
+
+// Merges along the same-person marks, oldest first.
+fn Grouping.by_marks(paper_count: Size, marks: [Mark]) -> Grouping {
+  members: List<List<Size>> = List.filled_by(paper_count, paper => [paper])
+  var grouping = Grouping { merges: [], profile_of: each_alone(paper_count), members }
+  for mark in marks {
+    if mark.verdict == :different or grouping.profile_of[mark.a] == grouping.profile_of[mark.b] {
+      continue
+    }
+
+    link = marked(mark)
+    if marks.first_where(other => blocks(other, grouping.profile_of, link)) is some(apart) {
+      fail Clash { apart }
+    }
+
+    grouping.merge(link)
+  }
+
+  grouping
+}
+
+fn Grouping.merge(edit self, link: MergeLink) {
+  (a, b) = (@profile_of[link.a], @profile_of[link.b])
+  merge = Merge { link, kept: min(a, b), absorbed: max(a, b) }
+  apply(merge, edit @profile_of, edit @members)
+  @merges.push(merge)
 }
 
 // `profile_of` gives each paper's profile after these merges.
@@ -124,12 +202,15 @@ fn apply(merge: Merge, edit profile_of: List<Size>, edit members: List<List<Size
 
 fn each_alone(paper_count: Size) -> List<Size> { List.filled_by(paper_count, paper => paper) }
 
-fn permits(marks: [Mark], profile_of: [Size], link: Link) -> Bool {
-  profile_of[link.a] != profile_of[link.b]
-    and not marks.any(mark => runs_between(profile_of, link, mark.a, mark.b))
+fn permits(marks: [Mark], profile_of: [Size], link: MergeLink) -> Bool {
+  profile_of[link.a] != profile_of[link.b] and not marks.any(mark => blocks(mark, profile_of, link))
 }
 
-fn runs_between(profile_of: [Size], link: Link, a: Size, b: Size) -> Bool {
+fn blocks(mark: Mark, profile_of: [Size], link: MergeLink) -> Bool {
+  mark.verdict == :different and runs_between(profile_of, link, mark.a, mark.b)
+}
+
+fn runs_between(profile_of: [Size], link: MergeLink, a: Size, b: Size) -> Bool {
   ends = (profile_of[link.a], profile_of[link.b])
   ends == (profile_of[a], profile_of[b]) or ends == (profile_of[b], profile_of[a])
 }
@@ -201,29 +282,44 @@ pub fn History.profiles_at(self, step: Size) -> List<List<Size>> {
 }
 
 // Returns the link behind the best other merge that was permitted when this step's was made.
-pub fn History.runner_up(self, step: Size) -> Link? {
+pub fn History.runner_up(self, step: Size) -> MergeLink? {
   require 1 <= step <= @merges.size
   spec earlier = @merges[..step - 1]
   spec winner = @merges[step - 1].link
   claim if result is some(second) {
-    @links.ranked.has(second) and is_rival(@marks, earlier, winner, second)
+    (is_marked_in(@marks, second) or is_scored_in(@links.ranked, second))
+      and is_rival(@marks, earlier, winner, second)
+  }
+
+  claim every at, mark in @marks {
+    if mark.verdict == :same and is_rival(@marks, earlier, winner, marked(mark)) {
+      result is some(second) and is_marked_in(@marks[..at + 1], second)
+    }
   }
 
   claim every link in @links.ranked {
-    if is_rival(@marks, earlier, winner, link) {
-      result is some(second) and link.score <= second.score
+    if is_rival(@marks, earlier, winner, scored(link)) {
+      result is some(second) and is_at_least(second, link.score)
     }
   }
 
   profile_of = @assignment_at(step - 1)
   chosen = @merges[step - 1].link
-  @links.ranked.first_where(link => {
-    permits(@marks, profile_of, link) and not runs_between(profile_of, link, chosen.a, chosen.b)
-  })
+  for mark in @marks {
+    if mark.verdict == :same and rivals(@marks, profile_of, chosen, marked(mark)) {
+      return marked(mark)
+    }
+  }
+
+  scored(try @links.ranked.first_where(link => rivals(@marks, profile_of, chosen, scored(link))))
+}
+
+fn rivals(marks: [Mark], profile_of: [Size], winner: MergeLink, link: MergeLink) -> Bool {
+  permits(marks, profile_of, link) and not runs_between(profile_of, link, winner.a, winner.b)
 }
 
 // Another link between the winner's two profiles is the same merge, and so no rival.
-spec fn is_rival(marks: [Mark], earlier: [Merge], winner: Link, link: Link) -> Bool {
+spec fn is_rival(marks: [Mark], earlier: [Merge], winner: MergeLink, link: MergeLink) -> Bool {
   is_permitted(marks, earlier, link) and not spans(earlier, link, winner.a, winner.b)
 }
 
@@ -255,13 +351,15 @@ pub fn History.blocked_links(self, step: Size) -> List<Link?> {
   claim result.size == @marks.size
   claim every at, mark in @marks {
     if result[at] is some(blocked) {
-      @links.ranked.has(blocked) and spans(@merges[..step], blocked, mark.a, mark.b)
+      mark.verdict == :different
+        and @links.ranked.has(blocked)
+        and spans(@merges[..step], scored(blocked), mark.a, mark.b)
     }
   }
 
   claim every at, mark in @marks {
     every link in @links.ranked {
-      if spans(@merges[..step], link, mark.a, mark.b) {
+      if mark.verdict == :different and spans(@merges[..step], scored(link), mark.a, mark.b) {
         result[at] is some(blocked) and link.score <= blocked.score
       }
     }
@@ -269,7 +367,10 @@ pub fn History.blocked_links(self, step: Size) -> List<Link?> {
 
   // This runs at every step, so more marks mustn't mean more passes over the links.
   profile_of = @assignment_at(step)
-  prove every mark in @marks { profile_of[mark.a] != profile_of[mark.b] }
+  prove every mark in @marks {
+    if mark.verdict == :different { profile_of[mark.a] != profile_of[mark.b] }
+  }
+
   var is_marked = List.filled(profile_of.size, false)
   for at, mark in @marks {
     invariant every done in 0..at {
@@ -305,7 +406,10 @@ pub fn History.blocked_links(self, step: Size) -> List<Link?> {
     }
   }
 
-  @marks.map(mark => strongest.get(profile_pair(profile_of, mark.a, mark.b)))
+  @marks.map(mark => match mark.verdict {
+    :same => none
+    :different => strongest.get(profile_pair(profile_of, mark.a, mark.b))
+  })
 }
 
 // The profiles of two papers, the earlier one first.

@@ -21,7 +21,7 @@ test "the sample fuses Wei Chen and Wen Chen" {
 }
 
 test "a mark parts them, though its papers have no link of their own" {
-  expect sample_history([Mark { a: 0, b: 1 }]).final_profiles()
+  expect sample_history([Mark { a: 0, b: 1, verdict: :different }]).final_profiles()
     == [[0, 2, 5, 10, 13], [1, 4, 6, 9, 12], [3, 8, 15], [7, 11], [14]]
 }
 
@@ -29,7 +29,7 @@ fn history_of(library: Library, marks: [Mark]) -> History {
   History(Frozen.of(Links.among(papers.read(library.csv()))), marks)
 }
 
-test "every step matches the plain model" (sketches: List<Sketch>, pairs: List<(u8, u8)>) {
+test "every step matches the plain model" (sketches: List<Sketch>, pairs: List<(u8, u8, Verdict)>) {
   library = Library(sketches)
   marks = library.marks_from(pairs)
   history = history_of(library, marks)
@@ -45,9 +45,27 @@ test "every step matches the plain model" (sketches: List<Sketch>, pairs: List<(
   }
 }
 
+test "marks are refused just when same-person marks alone join a pair that's marked as different" (
+  sketches: List<Sketch>,
+  pairs: List<(u8, u8, Verdict)>,
+) {
+  library = Library(sketches)
+  marks = library.any_marks_from(pairs)
+  history = history_of(library, marks) catch Clash(clash) {
+    expect model.clashes(marks).has(clash.apart)
+    return
+  }
+
+  expect model.clashes(marks).is_empty()
+  for mark in marks {
+    expect history.final_profiles().any(profile => profile.has(mark.a) and profile.has(mark.b))
+      == (mark.verdict == :same)
+  }
+}
+
 test "a chain's weakest link is the merge that joined its ends" (
   sketches: List<Sketch>,
-  pairs: List<(u8, u8)>,
+  pairs: List<(u8, u8, Verdict)>,
 ) {
   library = Library(sketches)
   history = history_of(library, library.marks_from(pairs))
@@ -72,7 +90,10 @@ fn check_chain(history: History, from: Size, to: Size) {
   for hop in hops {
     link = history.merges[hop.step - 1].link
     expect (link.a, link.b) == (min(reached, hop.paper), max(reached, hop.paper))
-    expect link.score >= history.merges[step - 1].link.score
+    if link.score is some(score) {
+      expect history.merges[step - 1].link.score is some(weakest) and score >= weakest
+    }
+
     reached = hop.paper
   }
 
@@ -83,8 +104,9 @@ fn check_chain(history: History, from: Size, to: Size) {
 fn merges_among(authors: [Str]) -> List<Text> {
   rows = authors.map(author => "\"{author}\",,Alder,2000\n").join("")
   records = papers.read("name,coauthors,institution,year\n{rows}")
-  History(Frozen.of(Links.among(records)), []).merges
-    .map(merge => { "#{merge.link.a + 1} #{merge.link.b + 1} {merge.link.score}" })
+  History(Frozen.of(Links.among(records)), []).merges.map(merge => {
+    "#{merge.link.a + 1} #{merge.link.b + 1} {merge.link.score else panic("no paper is marked")}"
+  })
 }
 
 test "a suffix is the same wherever it's written" {

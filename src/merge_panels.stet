@@ -3,8 +3,8 @@ import extra/term_ui as ui
 import extra/tui { Run, Style }
 import ./app { App }
 import ./evidence
+import ./history { MergeLink }
 import ./id_line { Piece }
-import ./links { Link }
 import ./papers { Paper }
 import ./scene
 import ./styles
@@ -25,12 +25,17 @@ pub fn show(app: App) {
   })
 
   if app.scene.runner_up is some(link) {
-    lead = merge.link.score - link.score
-    margin = if lead == 0 { "tied" } else { "{lead.with_noun("point", "points")} behind" }
-    ui.panel("Runner-up, {margin}", () => link_evidence(app, link))
+    ui.panel(runner_up_title(merge.link, link), () => link_evidence(app, link))
   } else {
     ui.panel("Runner-up", () => ui.text("No other merge was permitted.", style: styles.muted))
   }
+}
+
+fn runner_up_title(winner: MergeLink, runner_up: MergeLink) -> Text {
+  (some(first), some(second)) = (winner.score, runner_up.score) else return "Runner-up"
+  lead = first - second
+  margin = if lead == 0 { "tied" } else { "{lead.with_noun("point", "points")} behind" }
+  "Runner-up, {margin}"
 }
 
 fn introduction(app: App) {
@@ -38,6 +43,8 @@ fn introduction(app: App) {
     ui.text("Each paper starts in a profile of its own.")
     if app.last_step() == 0 {
       ui.text("No merge that's permitted scores {evidence.threshold} points, so none is made.")
+    } else if app.history.merges[0].link.score is none {
+      ui.text("Press → to merge the papers that you marked, or e to see how they all end up.")
     } else {
       ui.text("Press → to merge the two most similar profiles, or e to see how they all end up.")
     }
@@ -48,16 +55,18 @@ fn papers_on(app: App, side: scene.Side) -> Text {
   app.scene.rows.count(row => row.side == side).with_noun("paper", "papers")
 }
 
-fn link_evidence(app: App, link: Link) {
+fn link_evidence(app: App, link: MergeLink) {
   (a, b) = (app.papers.value[link.a], app.papers.value[link.b])
+  pair: List<Piece> = [id_of(app, link.a), id_line.words(" and "), id_of(app, link.b)]
+  score = link.score else {
+    ui.label("Your mark: the same person", style: styles.accent)
+    id_line.show([id_line.filler("links ")] + pair)
+    return ui.label(names_text(a, b))
+  }
+
   found = evidence.between(a, b)
-  id_line.show([
-    id_line.words("{"{link.score}".pad_start(3)} ", styles.accent),
-    id_line.filler("points link "),
-    id_of(app, link.a),
-    id_line.words(" and "),
-    id_of(app, link.b),
-  ])
+  total = id_line.words("{"{score}".pad_start(3)} ", styles.accent)
+  id_line.show([total, id_line.filler("points link ")] + pair)
   points_line(found.name_points(), names_text(a, b))
   points_line(found.coauthor_points(), coauthors_text(a, b))
   points_line(found.institution_points(), institutions_text(a, b))

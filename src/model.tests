@@ -1,6 +1,6 @@
 // A slow, plain model of the merges, written from README.md. It scores sketches of papers by
 // itself, and calls none of the program's code, so that a slip there can't change it too.
-import ./history { Mark }
+import ./history { Mark, MergeLink, Verdict }
 import ./links { Link }
 
 // There are few choices for each field, so that chains and ties are common.
@@ -81,8 +81,9 @@ fn Library.best_link(self, first: [Size], second: [Size]) -> Link? {
   between.min_by(link => rank(link))
 }
 
-// Two groups that could be merged, and the two papers that say so.
-type Candidate { link: Link, first: Size, second: Size }
+// Two groups that could be merged, and the two papers that say so. The best has the oldest mark,
+// and one with no mark comes after them all, by its rank.
+type Candidate { link: MergeLink, first: Size, second: Size, mark_at: Size, rank: (Int, Int, Int) }
 
 // Compares every two groups afresh, and returns the permitted merges with the best one first.
 fn Library.candidates(self, marks: [Mark], groups: [List<Size>]) -> List<Candidate> {
@@ -90,17 +91,46 @@ fn Library.candidates(self, marks: [Mark], groups: [List<Size>]) -> List<Candida
   for second in 0..groups.size {
     for first in 0..second {
       both = groups[first] + groups[second]
-      if marks.any(mark => both.has(mark.a) and both.has(mark.b)) { continue }
-      link = @best_link(groups[first], groups[second]) else continue
-      found.push(Candidate { link, first, second })
+      if marks.any(mark => mark.verdict == :different and holds(both, mark)) { continue }
+      oldest = marks.find_where(mark => {
+        holds(both, mark) and not holds(groups[first], mark) and not holds(groups[second], mark)
+      })
+
+      if oldest is some(mark_at) {
+        link = MergeLink { a: marks[mark_at].a, b: marks[mark_at].b, score: none }
+        found.push(Candidate { link, first, second, mark_at, rank: (0, 0, 0) })
+      } else if @best_link(groups[first], groups[second]) is some(best) {
+        link = MergeLink { a: best.a, b: best.b, score: best.score }
+        found.push(Candidate { link, first, second, mark_at: marks.size, rank: rank(best) })
+      }
     }
   }
 
-  found.sorted_by(candidate => rank(candidate.link))
+  found.sorted_by(candidate => (candidate.mark_at, candidate.rank))
+}
+
+fn holds(group: [Size], mark: Mark) -> Bool { group.has(mark.a) and group.has(mark.b) }
+
+// The marks of different people whose papers are joined by same-person marks alone.
+pub fn clashes(marks: [Mark]) -> List<Mark> {
+  marks.filter(mark => mark.verdict == :different and same_person(marks, mark.a).has(mark.b))
+}
+
+fn same_person(marks: [Mark], paper: Size) -> Set<Size> {
+  var reached = Set.of([paper])
+  for _ in marks {
+    for mark in marks {
+      if mark.verdict == :same and (reached.has(mark.a) or reached.has(mark.b)) {
+        reached.extend([mark.a, mark.b])
+      }
+    }
+  }
+
+  reached
 }
 
 // The groups after a merge, and that merge's link and runner-up. The first step has no merge.
-pub data Step { groups: List<List<Size>>, link: Link? = none, runner_up: Link? = none }
+pub data Step { groups: List<List<Size>>, link: MergeLink? = none, runner_up: MergeLink? = none }
 
 pub fn Library.steps(self, marks: [Mark]) -> List<Step> {
   var groups: List<List<Size>> = List.filled_by(@size(), paper => [paper])
@@ -123,13 +153,24 @@ pub fn Step.group_of(self, paper: Size) -> List<Size> {
 }
 
 pub fn Library.blocked_link(self, step: Step, mark: Mark) -> Link? {
+  if mark.verdict == :same { return none }
   @best_link(step.group_of(mark.a), step.group_of(mark.b))
 }
 
-// Up to four marks, on any of the papers.
-pub fn Library.marks_from(self, pairs: [(u8, u8)]) -> List<Mark> {
-  pairs.first_items(4).filter_map(((x, y)) => {
+// Up to eight marks, on any of the papers. They may clash.
+pub fn Library.any_marks_from(self, pairs: [(u8, u8, Verdict)]) -> List<Mark> {
+  pairs.first_items(8).filter_map(((x, y, verdict)) => {
     (a, b) = (Int(x) % @size(), Int(y) % @size())
-    if a == b { none } else { Mark { a: min(a, b), b: max(a, b) } }
+    if a == b { none } else { Mark { a: min(a, b), b: max(a, b), verdict } }
   })
+}
+
+// The same, less each one that the earlier ones refuse.
+pub fn Library.marks_from(self, pairs: [(u8, u8, Verdict)]) -> List<Mark> {
+  var marks = List<Mark>()
+  for mark in @any_marks_from(pairs) {
+    if clashes(marks + [mark]).is_empty() { marks.push(mark) }
+  }
+
+  marks
 }

@@ -1,5 +1,5 @@
 // What there is to see at one step. It's worked out when the step changes, and not for each frame.
-import ./history { History, Merge, are_together }
+import ./history { History, Merge, MergeLink, are_together }
 import ./links { Link }
 
 // Where a paper comes in its profile.
@@ -15,7 +15,7 @@ pub data Scene {
   profile_count: Size,
   rows: List<Row>,  // a profile at a time
   merge: Merge?,    // the one that this step made, which is none at step 0
-  runner_up: Link?,
+  runner_up: MergeLink?,
   blocked_links: List<Link?>,  // one for each mark
 }
 

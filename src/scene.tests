@@ -1,3 +1,4 @@
+import ./history { Verdict }
 import ./links { Links }
 import ./model { Library, Sketch }
 import ./papers
@@ -12,7 +13,7 @@ fn places_in(group: [Size]) -> List<Place> {
 
 test "the rows list each profile in a bracket, and tell the merge's two sides apart" (
   sketches: List<Sketch>,
-  pairs: List<(u8, u8)>,
+  pairs: List<(u8, u8, Verdict)>,
 ) {
   library = Library(sketches)
   marks = library.marks_from(pairs)

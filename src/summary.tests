@@ -1,4 +1,4 @@
-import ./history { Mark }
+import ./history { Mark, Verdict }
 import ./links { Links }
 import ./model { Library, Sketch }
 
@@ -10,7 +10,11 @@ fn summary_of(csv: Str, marks: [Mark]) -> List<Text> {
 test "there's no summary without a mark" { expect summary_of(papers.sample, []).is_empty() }
 
 test "every mark is listed with its profiles, each once, and no other profile is" {
-  marks = [Mark { a: 3, b: 8 }, Mark { a: 0, b: 1 }, Mark { a: 2, b: 14 }]
+  marks = [
+    Mark { a: 3, b: 8, verdict: :different },
+    Mark { a: 0, b: 1, verdict: :different },
+    Mark { a: 2, b: 14, verdict: :different },
+  ]
   expect summary_of(papers.sample, marks) == [
     "Marked as by different people:",
     "  P04 and P09",
@@ -27,7 +31,7 @@ test "every mark is listed with its profiles, each once, and no other profile is
 
 test "no profile that the marks changed is left out" (
   sketches: List<Sketch>,
-  pairs: List<(u8, u8)>,
+  pairs: List<(u8, u8, Verdict)>,
 ) {
   library = Library(sketches)
   marks = library.marks_from(pairs)

@@ -79,7 +79,7 @@ fn draw_scores(edit frame: Frame, app: App) {
   merges = app.history.merges
   first = (app.scene.step - frame.columns / 2).clamp(0, max(merges.size - frame.columns, 0))
   shown = merges[first..].first_items(frame.columns)
-  highest = shown.map(merge => merge.link.score).max() else return
+  highest = shown.filter_map(merge => merge.link.score).max()
   for column, merge in shown {
     step = first + column + 1
     style = if step == app.scene.step {
@@ -90,7 +90,13 @@ fn draw_scores(edit frame: Frame, app: App) {
       styles.muted
     }
 
-    frame.put(column, 0, bars[merge.link.score * (bars.size - 1) / highest], style)
+    height = if merge.link.score is some(score) and highest is some(top) {
+      score * (bars.size - 1) / top
+    } else {
+      bars.size - 1  // A mark outranks every score.
+    }
+
+    frame.put(column, 0, bars[height], style)
   }
 }
 
