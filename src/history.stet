@@ -4,7 +4,10 @@
 // profile is known by its first paper.
 import ./links { Link, Links }
 
-pub type Verdict = same | different
+pub table Verdict | people: Str {
+  same            | "the same person"
+  different       | "different people"
+}
 
 // The curator's word that two papers are by the same person, or by different people.
 pub data Mark { a: Size, b: Size, verdict: Verdict } where a < b

@@ -1,14 +1,18 @@
 // What's left on the terminal after the screen closes, so that the curator keeps her corrections.
 import printf
-import ./history { History }
+import ./history { History, Verdict }
 import ./papers { Paper }
 
 // Lists the marks, and each final profile that holds a marked paper. Marks change no other profile.
 pub fn lines(papers: [Paper], history: History) -> List<Text> {
   if history.marks.is_empty() { return [] }
 
-  var report: List<Text> = ["Marked as by different people:"]
-  for mark in history.marks { report.push("  {papers[mark.a].id} and {papers[mark.b].id}") }
+  var report = List<Text>()
+  for verdict in [Verdict.different, :same] {
+    marks = history.marks.filter(mark => mark.verdict == verdict)
+    if not marks.is_empty() { report.push("Marked as by {verdict.people}:") }
+    for mark in marks { report.push("  {papers[mark.a].id} and {papers[mark.b].id}") }
+  }
 
   report.push("Corrected profiles:")
   for profile in corrected_profiles(history) { report.push("  {describe(papers, profile)}") }
@@ -17,11 +21,12 @@ pub fn lines(papers: [Paper], history: History) -> List<Text> {
 }
 
 fn corrected_profiles(history: History) -> List<List<Size>> {
-  // Both papers of every mark are listed, and never in one profile.
+  // Both papers of every mark are listed, and in one profile just if they're the same person.
   claim every mark in history.marks {
     result.any(profile => profile.has(mark.a))
       and result.any(profile => profile.has(mark.b))
-      and not result.any(profile => profile.has(mark.a) and profile.has(mark.b))
+      and result.any(profile => profile.has(mark.a) and profile.has(mark.b))
+        == (mark.verdict == :same)
   }
 
   // Nothing is listed but whole final profiles that hold a marked paper.

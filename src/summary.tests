@@ -29,6 +29,26 @@ test "every mark is listed with its profiles, each once, and no other profile is
   ]
 }
 
+test "same-person marks have a heading of their own, and their profiles are listed too" {
+  same = Mark { a: 11, b: 14, verdict: :same }
+  expect summary_of(papers.sample, [same]) == [
+    "Marked as by the same person:",
+    "  P12 and P15",
+    "Corrected profiles:",
+    "  Lian Chen / Wei Chen: P08, P12, P15",
+  ]
+  expect summary_of(papers.sample, [same, Mark { a: 3, b: 8, verdict: :different }]) == [
+    "Marked as by different people:",
+    "  P04 and P09",
+    "Marked as by the same person:",
+    "  P12 and P15",
+    "Corrected profiles:",
+    "  Ada Okafor: P04",
+    "  Lian Chen / Wei Chen: P08, P12, P15",
+    "  A. Okafor: P09, P16",
+  ]
+}
+
 test "no profile that the marks changed is left out" (
   sketches: List<Sketch>,
   pairs: List<(u8, u8, Verdict)>,
