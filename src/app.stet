@@ -1,7 +1,7 @@
 // The curator's session, and what she can do in it. This module knows nothing about the screen.
 import unicode
 import ./chain { Hop }
-import ./history { History, Mark, are_together }
+import ./history { Clash, History, Mark, Verdict, are_together, is_clash, toggled }
 import ./links { Links }
 import ./papers { Paper }
 import ./scene { Scene }
@@ -34,7 +34,7 @@ pub type App {
   claim every mark in @history.marks { @history.marks.count_of(mark) == 1 }
 
   // Only two commands, with their helpers, can add a mark or lose one.
-  claim every method except [toggle_mark, undo_mark, remove_mark, use_marks, set_scene] {
+  claim every method except [toggle_mark, undo_mark, remove_mark, change_mark, set_scene] {
     @history.marks == old @history.marks
   }
 
@@ -140,20 +140,20 @@ pub fn App.jump(edit self) {
 
   if @history.joining_step(a, b) is some(step) {
     @go_to(step)
-    hint = " It's the weakest link in their chain."
+    is_scored = @history.merges[step - 1].link.score is not none
+    hint = if is_scored { " It's the weakest link in their chain." } else { "" }
     @notice = Notice { text: "Merge {step} joined ", pair: (a, b), rest: ".", hint }
   } else {
     @notice = Notice { text: "No merge joins ", pair: (a, b), rest: "." }
   }
 }
 
-// Marks the two picked papers as by different people, or takes that mark away if they have it.
-pub fn App.toggle_mark(edit self) {
+// Gives the two picked papers this mark, or takes it away if they have it.
+pub fn App.toggle_mark(edit self, verdict: Verdict) {
   spec before = old @history.marks
   claim if old @picks is [a, b] {
-    picked = Mark { a: min(a, b), b: max(a, b), verdict: :different }
-    @history.marks
-      == if before.has(picked) { before.filter(mark => mark != picked) } else { before + [picked] }
+    wanted = toggled(before, Mark { a: min(a, b), b: max(a, b), verdict })
+    @history.marks == wanted or @history.marks == before and names_clash(@notice, wanted)
   } else {
     @history.marks == before
   }
@@ -163,17 +163,23 @@ pub fn App.toggle_mark(edit self) {
     return
   }
 
-  mark = Mark { a: min(a, b), b: max(a, b), verdict: :different }
+  mark = Mark { a: min(a, b), b: max(a, b), verdict }
   if @history.marks.has(mark) { return @remove_mark(mark) }
 
-  (outcome, hint) = if @history.joining_step(a, b) is some(step) {
-    ("Merge {step} is undone.", " Press r to replay.")
-  } else {
-    ("No merge joined them.", "")
+  joined_before = @history.joining_step(a, b)
+  if not @change_mark(mark) { return }
+  (outcome, hint) = match (joined_before, @history.joining_step(a, b)) {
+    (_, some(step)) => ("Merge {step} joins them.", " Press r to replay.")
+    (some(step), none) => ("Merge {step} is undone.", " Press r to replay.")
+    (none, none) => ("No merge joined them.", "")
   }
 
-  @use_marks(@history.marks + [mark])
-  @notice = Notice { pair: (a, b), rest: " are by different people. {outcome}", hint }
+  @notice = Notice { pair: (a, b), rest: " are by {verdict.people}. {outcome}", hint }
+}
+
+// The notice names two papers that are marked as different, and that the other marks would join.
+spec fn names_clash(notice: Notice, marks: [Mark]) -> Bool {
+  any apart in marks { notice.pair == (apart.a, apart.b) and is_clash(marks, apart) }
 }
 
 // Takes away the latest mark.
@@ -189,16 +195,26 @@ pub fn App.undo_mark(edit self) {
 }
 
 fn App.remove_mark(edit self, mark: Mark) {
-  @use_marks(@history.marks.filter(other => other != mark))
-  @notice = Notice { pair: (mark.a, mark.b), rest: " are no longer marked." }
+  if @change_mark(mark) {
+    @notice = Notice { pair: (mark.a, mark.b), rest: " are no longer marked." }
+  }
 }
 
-// Makes the merges again. If any of them changes, this goes to the step before the first that does.
-fn App.use_marks(edit self, take marks: List<Mark>) {
-  proved require every mark in marks { marks.count_of(mark) == 1 }
-  claim @history.marks == old marks
+// Adds a mark or takes it away, and makes the merges again. If any of them changes, this goes to
+// the step before the first that does. Returns false if it's refused, with a notice that says why.
+fn App.change_mark(edit self, mark: Mark) -> Bool {
+  var marks = @history.marks.filter(other => other != mark)
+  if not @history.marks.has(mark) { marks.push(mark) }
+  history = History(@history.links, marks) catch Clash { apart } {
+    (text, rest) = match mark.verdict {
+      :same => ("Refused: that would join ", ", marked as different.")
+      :different => ("Refused: your marks join ", " as the same person.")
+    }
 
-  history = History(@history.links, marks) catch _ { panic("only same-person marks cause a clash") }
+    @notice = Notice { text, pair: (apart.a, apart.b), rest }
+    return false
+  }
+
   var agreed = 0
   while agreed < history.merges.size and @history.merges.get(agreed) == history.merges[agreed] {
     agreed += 1
@@ -207,6 +223,7 @@ fn App.use_marks(edit self, take marks: List<Mark>) {
   step = if history.merges == @history.merges { @scene.step } else { agreed }
   @set_scene(Frozen.of(history), step)
   @trace_chain()
+  true
 }
 
 pub fn App.start_replay(edit self) {

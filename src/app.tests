@@ -7,9 +7,9 @@ import ./screen { Screen, left, listed_marks, listed_profiles, right, side_panel
 type Choice = Int where 0 <= it <= 9
 
 type Action =
-  | pick_and_mark(Choice, Choice)
+  | pick_and_mark(Choice, Choice, Verdict)
   | pick(Choice)
-  | mark
+  | mark(Verdict)
   | undo
   | jump
   | forward
@@ -34,16 +34,20 @@ fn id(paper: Size) -> Text { "#{paper + 1}" }
 fn Curator.act(edit self, action: Action) -> Text {
   last = @steps.size - 1
   match action {
-    :pick_and_mark(a, b) => return @act(:pick(a)) + @act(:pick(b)) + @act(:mark)
+    :pick_and_mark(a, b, verdict) => return @act(:pick(a)) + @act(:pick(b)) + @act(:mark(verdict))
     :pick(choice) => {
       paper = choice % @library.size()
       if @picks.has(paper) { @picks.retain(other => other != paper) } else { @picks.push(paper) }
       if @picks.size == 3 { _ = @picks.remove(0) }
       return "/{id(paper)}\r "
     }
-    :mark => if @picks is [a, b] {
-      mark = Mark { a: min(a, b), b: max(a, b), verdict: :different }
-      if @marks.find(mark) is some(at) { _ = @marks.remove(at) } else { @marks.push(mark) }
+    :mark(verdict) => if @picks is [a, b] {
+      mark = Mark { a: min(a, b), b: max(a, b), verdict }
+      if @marks.find(mark) is some(at) {
+        _ = @marks.remove(at)
+      } else if model.clashes(@marks + [mark]).is_empty() {
+        @marks.push(mark)
+      }
     }
     :undo => _ = @marks.pop()
     :jump => if @picks is [a, b] {
@@ -60,15 +64,16 @@ fn Curator.act(edit self, action: Action) -> Text {
 }
 
 table key_for(action: Action) -> Str {
-  :mark    => "d"
-  :undo    => "u"
-  :jump    => "j"
-  :forward => right
-  :back    => left
-  :start   => "s"
-  :end     => "e"
-  :replay  => "r"
-  else     => ""
+  :mark(:different) => "d"
+  :mark(:same)      => "m"
+  :undo             => "u"
+  :jump             => "j"
+  :forward          => right
+  :back             => left
+  :start            => "s"
+  :end              => "e"
+  :replay           => "r"
+  else              => ""
 }
 
 // If the marks change any merge, this goes to the last step before the first that they change.
@@ -87,22 +92,26 @@ fn link_line(link: MergeLink) -> Text {
 }
 
 fn Curator.mark_line(self, mark: Mark) -> Text {
+  if mark.verdict == :same { return "{id(mark.a)} = {id(mark.b)}" }
   pair = "{id(mark.a)} ≠ {id(mark.b)}"
   link = @library.blocked_link(@steps[@step], mark) else return pair
   "{pair} blocks {id(link.a)} ╳{link.score}╳ {id(link.b)}"
 }
 
 fn Curator.check(self, shown: Str) {
-  // No bracket holds two papers that she has marked, whatever the model's merges are.
+  // The brackets follow each of her marks, whatever the model's merges are.
   profiles = listed_profiles(shown)
+  is_past_marks = @step == @steps.size - 1 or @step >= @marks.count(mark => mark.verdict == :same)
   for mark in @marks {
-    expect not profiles.any(profile => profile.has(id(mark.a)) and profile.has(id(mark.b)))
+    is_together = profiles.any(profile => profile.has(id(mark.a)) and profile.has(id(mark.b)))
+    expect if mark.verdict == :same { is_together or not is_past_marks } else { not is_together }
   }
 
   expected = @steps[@step]
   expect shown.contains("Step {@step} of {@steps.size - 1}")
   expect profiles == expected.groups.map(group => group.map(paper => id(paper)))
-  expect side_panels(shown).filter(line => line.contains("points link"))
+  expect side_panels(shown)
+      .filter(line => line.contains("points link") or line.starts_with("links "))
     == [expected.link, expected.runner_up].filter_map(link => link.map(found => link_line(found)))
   expect listed_marks(shown) == @marks.reversed().map(mark => @mark_line(mark))
 }
@@ -135,6 +144,11 @@ test "the screen follows the marks when there are several already" (actions: Act
     year: at % 6,
   })
 
-  marking: List<Action> = [:pick_and_mark(0, 1), :pick_and_mark(4, 7), :pick_and_mark(2, 9), :end]
+  marking: List<Action> = [
+    :pick_and_mark(0, 1, :different),
+    :pick_and_mark(4, 7, :different),
+    :pick_and_mark(2, 9, :different),
+    :end,
+  ]
   play(sketches, marking + actions)
 }

@@ -12,6 +12,7 @@ const key_help = [
   ("Space", "pick the selected paper, or drop it"),
   ("j", "jump to the merge that joined the two picks"),
   ("d", "mark the picks as different people, or unmark them"),
+  ("m", "mark the picks as the same person, or unmark them"),
   ("u", "take away the latest mark"),
   ("r", "replay the merges from the start"),
   ("Tab", "move between the papers and the marks"),
@@ -37,8 +38,9 @@ fn help(edit app: App) {
       }
     )
     ui.text(
-      "Two profiles score what their most similar two papers score. The highest score is merged "
-        + "first, down to {evidence.threshold} points, unless that would put marked papers together."
+      "Two profiles score what their most similar two papers score. Your same-person marks are "
+        + "merged first, and then the highest score, down to {evidence.threshold} points, unless "
+        + "that would join papers marked as different."
     )
     ui.label("Esc closes this.", style: styles.muted)
     if ui.is_pressed(:escape) or ui.is_pressed(:char('?')) or ui.is_pressed(:char('q')) {

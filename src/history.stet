@@ -12,6 +12,11 @@ pub table Verdict | people: Str {
 // The curator's word that two papers are by the same person, or by different people.
 pub data Mark { a: Size, b: Size, verdict: Verdict } where a < b
 
+// The marks once this one has been added as the latest, or taken away if it was there.
+pub spec fn toggled(marks: [Mark], mark: Mark) -> [Mark] {
+  if marks.has(mark) { marks.filter(other => other != mark) } else { marks + [mark] }
+}
+
 // Same-person marks alone would join the two papers that `apart` marks as different.
 pub data Clash { apart: Mark }
 

@@ -93,6 +93,13 @@ test "every id on the screen keeps its end, however long the ids are" (
   expect marked.replace(" ", "").contains("P10╳44╳P11")
   expect read_back(screen.press("j"), ids).contains("No merge joins P01 and P02.")
   expect read_back(screen.press("u"), ids).contains("P01 and P02 are no longer marked.")
+
+  joined = read_back(screen.press("mjd"), ids)
+  for part in ["P01 = P02", "P01 ═══ P02", "your marks join P01 and P02 as the same person."] {
+    expect joined.contains(part)
+  }
+
+  expect joined.count("P01 and P02") == 2  // The merge names them too.
 }
 
 test "an id is whole wherever there's room for it" {

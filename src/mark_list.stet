@@ -19,7 +19,7 @@ fn mark_line(app: App, index: Size) {
   mark = app.history.marks[index]
   pair: List<Piece> = [
     id(app.id(mark.a), styles.strong),
-    words(" ≠ ", styles.strong),
+    words(if mark.verdict == :same { " = " } else { " ≠ " }, styles.strong),
     id(app.id(mark.b), styles.strong),
   ]
   link = app.scene.blocked_links[index] else return id_line.show(pair)

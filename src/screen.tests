@@ -60,7 +60,7 @@ pub fn side_panels(screen: Str) -> List<Text> {
 
 // The lines in the list of marks, from the top.
 pub fn listed_marks(screen: Str) -> List<Text> {
-  side_panels(screen).filter(line => line.contains("≠"))
+  side_panels(screen).filter(line => line.contains("≠") or line.contains(" = "))
 }
 
 // The ids in each bracket of the list of papers.

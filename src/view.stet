@@ -17,6 +17,7 @@ const keys = [
   ("Space", "pick"),
   ("j", "jump"),
   ("d", "different"),
+  ("m", "same"),
   ("r", "replay"),
   ("?", "help"),
   ("q", "quit"),
@@ -54,7 +55,8 @@ fn handle_keys(edit app: App) {
   if ui.is_pressed(:char('e')) { app.go_to(app.last_step()) }
   if ui.is_pressed(:char(' ')) { app.toggle_pick() }
   if ui.is_pressed(:char('j')) { app.jump() }
-  if ui.is_pressed(:char('d')) { app.toggle_mark() }
+  if ui.is_pressed(:char('d')) { app.toggle_mark(:different) }
+  if ui.is_pressed(:char('m')) { app.toggle_mark(:same) }
   if ui.is_pressed(:char('u')) { app.undo_mark() }
   if ui.is_pressed(:char('r')) { app.start_replay() }
   if ui.is_pressed(:char('/')) { (app.dialog, app.query) = (:find, "") }

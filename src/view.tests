@@ -272,7 +272,7 @@ test "the help fits the screen, and closes" {
   expect screen_after("?{each("\x1b", "?", "q")}") == screen_after("")
 }
 
-test "no keys part a paper from its row, or put marked papers together" (
+test "no keys part a paper from its row, or go against a mark" (
   choices: List<u8>,
   columns: u8,
   rows: u8,
@@ -287,6 +287,7 @@ test "no keys part a paper from its row, or put marked papers together" (
     " ",
     "d",
     "d",
+    "m",
     "u",
     "j",
     "s",
@@ -312,6 +313,8 @@ test "no keys part a paper from its row, or put marked papers together" (
 
     expect screen.app.scene.rows.size == 16 and profile_of.size == 16
     expect profile == 16 - screen.app.scene.step
-    for mark in screen.app.history.marks { expect profile_of[mark.a] != profile_of[mark.b] }
+    for mark in screen.app.history.marks {
+      expect (profile_of[mark.a] == profile_of[mark.b]) == (mark.verdict == :same)
+    }
   }
 }
