@@ -145,6 +145,12 @@ pub fn History.new(take links: Frozen<Links>, take marks: List<Mark>) -> History
   History { links, marks, merges: grouping.merges }
 }
 
+// Returns a mark of different people whose papers same-person marks alone would join, if any.
+pub fn find_clash(paper_count: Size, marks: [Mark]) -> Mark? {
+  _ = Grouping.by_marks(paper_count, marks) catch Clash { apart } { return apart }
+  none
+}
+
 // The merges that have been made so far, and the profiles that they've led to.
 type Grouping { merges: List<Merge>, profile_of: List<Size>, members: List<List<Size>> }
   claim is_assignment(@merges, @profile_of) and lists_members(@members, @profile_of)

@@ -1,0 +1,116 @@
+// The CSV that keeps the curator's marks between runs, oldest first.
+import csv
+import io
+import unicode
+import ./history { Mark, Verdict }
+import ./papers { Paper }
+
+// A row of the file. `mark` is none while it waits for a paper that isn't in the records.
+pub data Entry { a: Text, b: Text, verdict: Verdict, mark: Mark? }
+
+pub type MarksFile { pub readonly entries: List<Entry> }
+  claim every mark in in_force(@entries) { in_force(@entries).count_of(mark) == 1 }
+
+spec fn in_force(entries: [Entry]) -> [Mark] { entries.filter_map(entry => entry.mark) }
+
+// The marks that are in force.
+pub fn MarksFile.marks(self) -> List<Mark> { @entries.filter_map(entry => entry.mark) }
+
+pub fn MarksFile.waiting_count(self) -> Size { @entries.count(entry => entry.mark is none) }
+
+pub type Flaw =
+  | not_csv(csv.ErrorKind)
+  | bad_header
+  | blank_id
+  | bad_verdict
+  | paired_with_itself(Text)
+  | clash(Text, Text)
+
+pub data BadLine { line: Size, flaw: Flaw }
+
+pub BadLine is Shown {
+  fn text(self) -> LogLine {
+    match @flaw {
+      :not_csv(kind) => "line {@line}: {kind.message()}"
+      :bad_header => "line {@line}: the header isn't a,b,mark"
+      :blank_id => "line {@line}: a mark needs two ids"
+      :bad_verdict => "line {@line}: a mark is either same or different"
+      :paired_with_itself(id) => "line {@line}: {id} is paired with itself"
+      :clash(a, b) =>
+        "line {@line}: same-person marks join {a} and {b}, which are marked as different"
+    }
+  }
+}
+
+const header = "a,b,mark\n"
+
+// A missing file has no marks. This writes nothing.
+pub fn MarksFile.open(path: Path, papers: [Paper]) -> MarksFile {
+  contents = io.read(path) catch io.Error { reason: :missing, .. } { copy header.bytes }
+  entries = parse(contents, papers) catch csv.ParseError { line, kind } {
+    fail BadLine { line, flaw: :not_csv(kind) }
+  }
+
+  MarksFile { entries }
+}
+
+fn parse(contents: [u8], papers: [Paper]) -> List<Entry> {
+  text = contents.utf8()
+    else fail BadLine { line: first_line_not_utf8(contents), flaw: :not_csv(:invalid_utf8) }
+  var reader = csv.reader(text, ',')
+  if not reader.next() or cells(reader) is not ["a", "b", "mark"] {
+    fail BadLine { line: reader.line, flaw: :bad_header }
+  }
+
+  var positions = Map<Text, Size>()
+  for at, paper in papers { positions[paper.id] = at }
+
+  var entries = List<Entry>(), seen = Set<(Text, Text, Verdict)>(), lines = Map<Mark, Size>()
+  while reader.next() {
+    entry = read_row(reader, positions)
+    if entry.mark is some(mark) {
+      if lines.has(mark) { continue }
+      lines[mark] = reader.line
+    } else if seen.has((entry.b, entry.a, entry.verdict))
+        or not seen.add((entry.a, entry.b, entry.verdict)) {
+      continue
+    }
+
+    entries.push(entry)
+  }
+
+  refuse_clash(lines, papers)
+  entries
+}
+
+fn first_line_not_utf8(contents: [u8]) -> Size {
+  at = contents.split('\n').list().find_where(line => line.utf8() is none)
+  (at else panic("the file isn't UTF-8")) + 1
+}
+
+// No paper's id has spaces around it, so with those a mark would wait forever.
+fn cells(row: csv.Reader) -> List<Text> { row.row.map(cell => "{unicode.trim(cell)}") }
+
+fn read_row(row: csv.Reader, positions: Map<Text, Size>) -> Entry {
+  line = row.line
+  [a, b, word] = cells(row) else fail BadLine { line, flaw: :not_csv(:wrong_cell_count) }
+  if a.is_empty() or b.is_empty() { fail BadLine { line, flaw: :blank_id } }
+  if a == b { fail BadLine { line, flaw: :paired_with_itself(a) } }
+  verdict = Verdict.from_name(word) else fail BadLine { line, flaw: :bad_verdict }
+  (some(x), some(y)) = (positions.get(a), positions.get(b))
+    else return Entry { a, b, verdict, mark: none }
+  Entry { a, b, verdict, mark: Mark { a: min(x, y), b: max(x, y), verdict } }
+}
+
+// Fails at the first mark that the earlier ones would have refused. `lines` has each mark's line.
+fn refuse_clash(lines: Map<Mark, Size>, papers: [Paper]) {
+  marks = lines.keys()
+  if history.find_clash(papers.size, marks) is none { return }
+
+  // No later mark can mend a clash, so a binary search finds where it begins.
+  at = List
+    .filled_by(marks.size, last => last)
+    .partition_point(last => history.find_clash(papers.size, marks[..last + 1]) is none)
+  apart = history.find_clash(papers.size, marks[..at + 1]) else panic("the search found a clash")
+  fail BadLine { line: lines.values()[at], flaw: :clash(papers[apart.a].id, papers[apart.b].id) }
+}

@@ -1,0 +1,95 @@
+import system { FakeDisk }
+import ./model
+
+with Fs, Disk, FileInfo, FileControl = FakeDisk.new()
+
+fn opened(contents: [u8]) -> MarksFile {
+  run_as_written()
+  Fs.files["m.csv"] = copy contents
+  MarksFile.open("m.csv", papers.read(papers.sample))
+}
+
+fn refusal(contents: [u8]) -> Text {
+  _ = opened(contents) catch BadLine(bad) { return "{bad}" }
+  "accepted"
+}
+
+test "a missing file has no marks, and isn't made" {
+  run_as_written()
+  expect MarksFile.open("m.csv", papers.read(papers.sample)).entries.is_empty()
+  expect Fs.files.is_empty()
+}
+
+test "a file that can't be read isn't taken for a missing one" {
+  Fs.denied = ["m.csv"]
+  expect opened(header) fails io.Error { reason: :denied, .. }
+}
+
+test "a repeated mark counts once, where it's first, with its ids in either order" {
+  file =
+    opened("{header}P02,P01,different\nX,P01,same\nP14,P15,same\nP01,P02,different\nP01,X,same\n")
+  expect file.marks()
+    == [Mark { a: 0, b: 1, verdict: :different }, Mark { a: 13, b: 14, verdict: :same }]
+  expect file.waiting_count() == 1
+}
+
+test "marks that wait clash with nothing" {
+  file =
+    opened("{header}P01,P02,different\nP01,X,same\nX,P02,same\nX,P02,different\np01,P02,same\n")
+  expect file.marks().size == 1 and file.waiting_count() == 4
+}
+
+test "a file that a spreadsheet or a person wrote is read" {
+  expect opened("\u{feff}a, b, mark\r\n\r\n\"P01\", P02 , same").marks()
+    == [Mark { a: 0, b: 1, verdict: :same }]
+}
+
+test "a bad header is refused" {
+  expect refusal(each("", "a,b\n", "b,a,mark\n", "a,b,mark,note\n", "P01,P02,same\n"))
+    == "line 1: the header isn't a,b,mark"
+}
+
+test "a bad row is refused, with its line" {
+  (row, message) = each(
+    ("P03,P04,maybe", "a mark is either same or different"),
+    ("P03,P03,same", "P03 is paired with itself"),
+    ("X,X,different", "X is paired with itself"),
+    ("P03,,same", "a mark needs two ids"),
+    ("P02,P01,same", "same-person marks join P01 and P02, which are marked as different"),
+    ("\"P03,P04,same", "a quote isn't closed"),
+  )
+  expect refusal("{header}P01,P02,different\n{row}\nP05,P06,same\n") == "line 3: {message}"
+}
+
+test "a row with too few or too many cells, or that isn't UTF-8, is refused" {
+  expect opened("{header}{each("P01,P02", "P01,P02,same,")}\n") fails BadLine {
+    line: 2,
+    flaw: :not_csv(:wrong_cell_count),
+  }
+
+  expect opened(concat([header, "P", [0xe9], ",P02,same\n"])) fails BadLine {
+    line: 2,
+    flaw: :not_csv(:invalid_utf8),
+  }
+}
+
+type Choice = Int where 0 <= it <= 4
+
+test "the line that's refused is the first that the earlier ones would have refused" (
+  rows: List<(Choice, Choice, Verdict)>,
+) {
+  var text = "{header}", marks = List<Mark>()
+  var refused: Size? = none
+  for (a, b, verdict) in rows {
+    if a == b { continue }
+    text.add("P0{a + 1},P0{b + 1},{verdict.name}\n")
+    marks.push_unique(Mark { a: min(a, b), b: max(a, b), verdict })
+    if refused is none and not model.clashes(marks).is_empty() { refused = text.count("\n") }
+  }
+
+  if refused is some(line) {
+    expect refusal(text).starts_with("line {line}: same-person marks join")
+  } else {
+    expect opened(text).marks() == marks
+  }
+}
