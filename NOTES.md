@@ -34,6 +34,9 @@ None.
   until it's in force, but it's a bad row if its two ids are the same.
 - In a marks file, case counts, and blank lines and spaces around a cell don't. An empty file has a
   bad header. A save keeps each row's ids in their order, and drops the repeats of a mark.
+- If another run or a person has changed the marks file since this run read or saved it, a change is
+  refused, so that their marks aren't lost. Start again to read them. A file that was only removed
+  is saved again whole.
 - `--out` is written on `q` alone, with the final profiles. If that fails, the summary is still
   printed, and the exit code is 1.
 - Of links with equal scores, the one whose later paper is first in the file goes first, and then

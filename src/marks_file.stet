@@ -8,7 +8,11 @@ import ./papers { Paper }
 // A row of the file. `mark` is none while it waits for a paper that isn't in the records.
 pub data Entry { a: Text, b: Text, verdict: Verdict, mark: Mark? }
 
-pub type MarksFile { pub readonly entries: List<Entry> }
+pub type MarksFile {
+  path: Path,
+  contents: List<u8>,  // as this run last read or saved them
+  pub readonly entries: List<Entry>,
+}
   claim every mark in in_force(@entries) { in_force(@entries).count_of(mark) == 1 }
 
 spec fn in_force(entries: [Entry]) -> [Mark] { entries.filter_map(entry => entry.mark) }
@@ -51,7 +55,55 @@ pub fn MarksFile.open(path: Path, papers: [Paper]) -> MarksFile {
     fail BadLine { line, flaw: :not_csv(kind) }
   }
 
-  MarksFile { entries }
+  MarksFile { path, contents, entries }
+}
+
+// Adds a mark as the last row, or takes it away if it's there. Returns the file once that's saved.
+pub fn MarksFile.save_toggled(self, mark: Mark, papers: [Paper]) -> MarksFile {
+  var entries = @entries.filter(entry => entry.mark != mark)
+  if not @marks().has(mark) {
+    entries.push(Entry { a: papers[mark.a].id, b: papers[mark.b].id, verdict: mark.verdict, mark })
+  }
+
+  contents = format(entries)
+  replace_contents(@path, @contents, contents)
+  MarksFile { path: @path, contents, entries }
+}
+
+fn format(entries: [Entry]) -> List<u8> {
+  var text = "{header}"
+  for entry in entries {
+    csv.add_exact_row(edit text, [entry.a, entry.b, entry.verdict.name], ',', :lf)
+  }
+
+  text.into_bytes()
+}
+
+// How long the screen may stand still while another run saves the same file.
+const wait_for_turn = 2s
+
+// Fails with :changed if someone else has changed the file, since their marks would be lost.
+fn replace_contents(path: Path, before: [u8], after: [u8]) {
+  var has_begun = false
+  io.update(path, wait: wait_for_turn, found => {
+    has_begun = found is none or found == before
+    if not has_begun { fail io.error(path, :changed) }
+    copy after
+  }) catch e {
+    // A disk can fail once the new file is in place. The change is refused, so try to undo that.
+    if has_begun {
+      as_cleanup(() => put_back(path, before, after)) catch _ {}
+    }
+
+    fail e
+  }
+}
+
+fn put_back(path: Path, before: [u8], after: [u8]) {
+  io.update(path, wait: wait_for_turn, found => {
+    if found != after { fail io.error(path, :changed) }
+    copy before
+  })
 }
 
 fn parse(contents: [u8], papers: [Paper]) -> List<Entry> {

@@ -93,3 +93,69 @@ test "the line that's refused is the first that the earlier ones would have refu
     expect opened(text).marks() == marks
   }
 }
+
+const wei_and_wen = Mark { a: 0, b: 1, verdict: :different }
+const moved = Mark { a: 13, b: 14, verdict: :same }
+
+fn MarksFile.toggle(self, mark: Mark) -> MarksFile {
+  @save_toggled(mark, papers.read(papers.sample))
+}
+
+test "a save keeps the other rows in their places, and leaves no repeat of a mark that's taken away" {
+  file = opened("{header}P01,P02,different\nX,P01,same\nP09,P04,same\nP02,P01,different\n")
+  _ = file.toggle(moved).toggle(wei_and_wen)
+  expect io.read_text("m.csv") == "{header}X,P01,same\nP09,P04,same\nP14,P15,same\n"
+}
+
+test "a mark is read back whatever its papers' ids are" (first: Text, second: Text) {
+  odd = each("", ",", "\"", "\r\n", "\u{feff}", "=", "'", "#")
+  var text = "id,name,coauthors,institution,year\n"
+  for id in ["{odd}{first}{odd}1", "{odd}{second}{odd}2"] {
+    csv.add_exact_row(edit text, [id, "Roy", "", "", ""], ',')
+  }
+
+  records = papers.read(text)
+  _ = opened(header).save_toggled(wei_and_wen, records)
+  expect MarksFile.open("m.csv", records).marks() == [wei_and_wen]
+}
+
+test "a save never overwrites what someone else has saved" {
+  file = opened(header)
+  _ = file.toggle(moved)
+  expect file.toggle(each(moved, wei_and_wen)) fails io.Error { reason: :changed, .. }
+  expect io.read_text("m.csv") == "{header}P14,P15,same\n"
+}
+
+test "a file that has been removed is saved again whole" {
+  file = opened("{header}X,P01,same\n")
+  io.remove("m.csv")
+  _ = file.toggle(moved)
+  expect io.read_text("m.csv") == "{header}X,P01,same\nP14,P15,same\n"
+}
+
+test "a save that fails at any point leaves the file as it was, and can be tried again" {
+  file = opened("{header}P14,P15,same\n")
+  Fs.failing_changes = [each(0..12)]
+  _ = file.toggle(moved) catch _ {
+    expect io.read_text("m.csv") == "{header}P14,P15,same\n"
+    file.toggle(moved)
+  }
+
+  expect io.read_text("m.csv") == header
+}
+
+test "a power cut never leaves half a file, or loses a mark that was saved" {
+  before = "{header}X,P01,same\n"
+  file = opened(before)
+  Disk.power_loss_after = each(0..12)
+  was_saved = {
+    _ = file.toggle(moved)
+    true
+  } catch _ {
+    false
+  }
+
+  Disk.restart(each(0..10))
+  found = io.read_text("m.csv")
+  expect found == "{before}P14,P15,same\n" or found == before and not was_saved
+}
