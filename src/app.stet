@@ -1,8 +1,10 @@
 // The curator's session, and what she can do in it. This module knows nothing about the screen.
+import io
 import unicode
 import ./chain { Hop }
 import ./history { Clash, History, Mark, Verdict, are_together, is_clash, toggled }
 import ./links { Links }
+import ./marks_file { MarksFile }
 import ./papers { Paper }
 import ./scene { Scene }
 
@@ -16,6 +18,7 @@ pub data Notice { text: Text = "", pair: (Size, Size)? = none, rest: Text = "", 
 pub type App {
   pub readonly papers: Frozen<List<Paper>>,
   pub readonly history: Frozen<History>,
+  pub readonly marks_file: Frozen<MarksFile>?,
   pub readonly scene: Frozen<Scene>,
   pub readonly selected_row: Size = 0,
   pub readonly picks: List<Size> = [],  // up to two different papers, the latest one last
@@ -33,21 +36,30 @@ pub type App {
   // No mark is there twice, so taking the latest away leaves all the others.
   claim every mark in @history.marks { @history.marks.count_of(mark) == 1 }
 
+  // The marks in force are just those of the marks file, in its order.
+  claim if @marks_file is some(file) { @history.marks == file.marks() }
+
   // Only two commands, with their helpers, can add a mark or lose one.
   claim every method except [toggle_mark, undo_mark, remove_mark, change_mark, set_scene] {
     @history.marks == old @history.marks
   }
 
-pub fn App.new(take papers: List<Paper>) -> App {
+pub fn App.new(take papers: List<Paper>, take marks_file: MarksFile? = none) -> App {
   require not papers.is_empty()
-  claim identical(result.papers.value, old papers) and result.history.marks.is_empty()
+  claim identical(result.papers.value, old papers)
+  claim result.history.marks == (old marks_file?.marks() else [])
 
-  history = History(Frozen.of(Links.among(papers)), []) catch _ {
-    panic("there are no marks to clash")
+  history = History(Frozen.of(Links.among(papers)), marks_file?.marks() else []) catch _ {
+    panic("a file whose marks clash isn't opened")
   }
 
   scene = Scene.at(history, 0)
-  App { papers: Frozen.of(papers), history: Frozen.of(history), scene: Frozen.of(scene) }
+  App {
+    papers: Frozen.of(papers),
+    history: Frozen.of(history),
+    marks_file: marks_file.map(file => Frozen.of(file)),
+    scene: Frozen.of(scene),
+  }
 }
 
 pub fn App.last_step(self) -> Size { @history.merges.size }
@@ -215,6 +227,15 @@ fn App.change_mark(edit self, mark: Mark) -> Bool {
     return false
   }
 
+  if @marks_file is some(file) {
+    saved = file.save_toggled(mark, @papers.value) catch e {
+      @notice = Notice { text: "Refused, since it couldn't save: {reason_unsaved(e)}." }
+      return false
+    }
+
+    @marks_file = Frozen.of(saved)
+  }
+
   var agreed = 0
   while agreed < history.merges.size and @history.merges.get(agreed) == history.merges[agreed] {
     agreed += 1
@@ -224,6 +245,15 @@ fn App.change_mark(edit self, mark: Mark) -> Bool {
   @set_scene(Frozen.of(history), step)
   @trace_chain()
   true
+}
+
+// The path is left out, since a long one would push the reason off the screen.
+fn reason_unsaved(failure: io.Error) -> Text {
+  if failure.reason is :changed {
+    "the file changed elsewhere, so start again"
+  } else {
+    "{failure.reason}"
+  }
 }
 
 pub fn App.start_replay(edit self) {

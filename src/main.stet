@@ -1,4 +1,4 @@
-// samename [FILE]
+// samename [FILE] [--marks FILE]
 //
 // Loads paper records, and steps through their merges on the terminal until the user quits.
 import cli
@@ -7,6 +7,7 @@ import screen_io { ScreenIo }
 import terminal
 import extra/term_ui as ui
 import ./app { App }
+import ./marks_file { BadLine, MarksFile }
 import ./papers { Paper }
 import ./summary
 import ./view
@@ -14,7 +15,10 @@ import ./view
 // Steps through the merges that group papers into author profiles. FILE is a CSV with the columns
 // name, coauthors, institution and year, and optionally id and title. Without it, a sample is
 // shown.
-data Options { file: cli.File? }
+data Options {
+  file: cli.File?,
+  marks: cli.File?,  // keep the marks in this CSV
+}
 
 Options is cli.Cli { file as "FILE" }
 
@@ -34,18 +38,42 @@ fn run_on_screen(edit app: App) -> ui.Ending {
   ending
 }
 
-fn load(file: cli.File?) -> List<Paper> {
-  if file is some(given) {
-    papers.read(io.read_text(given.path()))
-  } else {
-    papers.read(papers.sample)
+// A reason not to start, which names its file.
+type Refusal = bad_records(Text, papers.Problem) | bad_marks(Text, BadLine)
+
+Refusal is Shown {
+  fn text(self) -> LogLine {
+    match self {
+      :bad_records(file, problem) => "{file}: {problem}"
+      :bad_marks(file, bad_line) => "{file}: {bad_line}"
+    }
   }
+}
+
+fn load(options: Options) -> List<Paper> {
+  file = options.file else return papers.read(papers.sample)
+  papers.read(
+    io.read_text(file.path()),
+    needs_ids: options.marks is not none,
+  ) catch papers.Problem(problem) {
+    if problem is :no_id(_) { fail Refusal.bad_records(file.text(), problem) }
+    fail problem
+  }
+}
+
+fn open(options: Options) -> App {
+  records = load(options)
+  file = options.marks else return App(records)
+  marks = MarksFile.open(file.path(), records) catch BadLine(bad_line) {
+    fail Refusal.bad_marks(file.text(), bad_line)
+  }
+
+  App(records, marks)
 }
 
 fn main() -> u8 {
   options = cli.read<Options>("samename") catch e { return cli.report(e) }
-  records = load(options.file) catch e { return io.report(1, "samename: {e}") }
-  var app = App.new(records)
+  var app = open(options) catch e { return io.report(1, "samename: {e}") }
   ending = run_on_screen(edit app) catch e {
     return io.report(1, "samename: can't use the terminal: {e}")
   }

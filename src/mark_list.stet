@@ -6,7 +6,12 @@ import ./styles
 
 pub fn show(app: App) {
   count = app.history.marks.size
-  ui.panel(count.with_noun("mark", "marks"), height: :fill, () => {
+  var title = count.with_noun("mark", "marks")
+  if app.marks_file?.waiting_count() is some(waiting) and waiting > 0 {
+    title.add(", {waiting.with_commas()} waiting")
+  }
+
+  ui.panel(title, height: :fill, () => {
     if count == 0 {
       ui.text("Pick two papers and press d if they're by different people.", style: styles.muted)
     } else {

@@ -41,6 +41,7 @@ pub type Problem =
   | no_papers
   | bad_name(line: Size, Text, Flaw)
   | bad_year(line: Size, Text)
+  | no_id(line: Size)
   | repeated_id(line: Size, Text)
 
 pub Problem is Shown {
@@ -50,6 +51,7 @@ pub Problem is Shown {
       :no_papers => "there are no papers"
       :bad_name(line, name, flaw) => "line {line}: the name {name} {flaw.message()}"
       :bad_year(line, year) => "line {line}: the year {year} isn't a number from 0 to 9999"
+      :no_id(line) => "line {line}: --marks needs an id for every paper, since row numbers shift"
       :repeated_id(line, id) => "line {line}: an earlier paper also has the id {id}"
     }
   }
@@ -60,7 +62,7 @@ pub const sample: Str = embed "sample.csv"
 
 const required_columns = ["name", "coauthors", "institution", "year"]
 
-pub fn read(text: Str) -> List<Paper> {
+pub fn read(text: Str, needs_ids: Bool = false) -> List<Paper> {
   var reader = csv.named_reader(text, ',')
   reader.rename_columns(column => column.trim().lower_ascii())
   for column in required_columns {
@@ -69,6 +71,7 @@ pub fn read(text: Str) -> List<Paper> {
 
   var papers = List<Paper>(), ids = Set<Text>()
   while reader.next() {
+    if needs_ids and cell(reader, "id").is_empty() { fail Problem.no_id(reader.line) }
     paper = read_row(reader, default_id: "#{papers.size + 1}")
     if not ids.add(paper.id) { fail Problem.repeated_id(reader.line, paper.id) }
     papers.push(paper)

@@ -1,0 +1,128 @@
+// Whole runs that keep files, on a simulated machine.
+import extra/tui
+import server/scenarios {
+  HostProcess, becomes_true, main_host, read_file, run_command, start_command, write_file,
+}
+import ./main
+import ./papers
+import ./screen { listed_marks }
+
+const header = "a,b,mark\n"
+
+fn shown(run: HostProcess) -> Text {
+  var pane = tui.Pane.new(80, 24, 0)
+  _ = pane.push(run.terminal_output().bytes)
+  pane.frame(0).text()
+}
+
+// Types the keys, and waits for the screen to show the text.
+fn press(run: HostProcess, keys: Str, expected: Str) {
+  run.type_text(keys)
+  _ = becomes_true(5s, () => shown(run).contains(expected))
+  expect shown(run).contains(expected)
+}
+
+fn start(arguments: Str, expected: Str = "Step  0 of") -> HostProcess {
+  run = start_command(arguments, has_terminal: true)
+  press(run, "", expected)
+  run
+}
+
+fn exit_code_after(run: HostProcess, keys: Str) -> Int? {
+  run.type_text(keys)
+  run.wait_for_exit(5s)
+}
+
+// Neither may be picked already.
+fn pick(a: Str, b: Str) -> Text { "/{a}\r /{b}\r " }
+
+fn expect_refusal(arguments: Str, message: Str) {
+  expect run_command(arguments)
+    == scenarios.CommandResult { exit_code: 1, stderr: "samename: {message}\n" }
+}
+
+test "marks outlast a kill" with scenarios {
+  scenarios.run(main.main, autostart: false, () => {
+    first = start("--marks m.csv")
+    press(first, "{pick("P01", "P02")}d{pick("P15", "P14")}m", "2 marks")
+    first.signal(:kill)
+    expect read_file("m.csv") == "{header}P01,P02,different\nP14,P15,same\n"
+
+    second = start("--marks m.csv", "Step  0 of 12")
+    expect listed_marks(shown(second)) == ["P14 = P15", "P01 ≠ P02"]
+    expect exit_code_after(second, "q") == 0
+    expect read_file("m.csv") == "{header}P01,P02,different\nP14,P15,same\n"
+  })
+}
+
+test "a mark waits in its place until its paper is back" with scenarios {
+  scenarios.run(main.main, autostart: false, () => {
+    write_file("m.csv", "{header}P01,P02,different\nP14,P15,same\n")
+    write_file(
+      "r.csv",
+      papers.sample.lines().filter(line => not line.starts_with("P15")).join("\n"),
+    )
+    run = start("r.csv --marks m.csv", "Step  0 of 11")
+    press(run, "", "1 mark, 1 waiting")
+    press(run, "u", "0 marks, 1 waiting")
+    press(run, "u{pick("P09", "P16")}d", "1 mark, 1 waiting")
+    expect exit_code_after(run, "q") == 0
+    expect read_file("m.csv") == "{header}P14,P15,same\nP09,P16,different\n"
+    expect shown(start("--marks m.csv", "Step  0 of 12")).contains(" 2 marks ─")
+  })
+}
+
+test "a bad marks file refuses the start, and stays as it is" with scenarios {
+  scenarios.run(main.main, autostart: false, () => {
+    for row in ["P03,P04,maybe", "P03,P03,same", "P03,,same", "P02,P01,same"] {
+      contents = "{header}P01,P02,different\n{row}\n"
+      write_file("m.csv", contents)
+      refused = run_command("--marks m.csv")
+      expect refused.exit_code == 1 and refused.stderr.starts_with(`samename: "m.csv": line 3: `)
+      expect read_file("m.csv") == contents
+    }
+
+    write_file("m.csv", "{header}P01,P02,different\nP02,P01,different\n")
+    _ = start("--marks m.csv", " 1 mark ─")
+  })
+}
+
+test "marks are kept only if every paper has an id of its own" with scenarios {
+  scenarios.run(main.main, autostart: false, () => {
+    reason = "--marks needs an id for every paper, since row numbers shift"
+    write_file("r.csv", "name,coauthors,institution,year\nRoy,,,\n")
+    expect_refusal("r.csv --marks m.csv", "\"r.csv\": line 2: {reason}")
+    write_file("r.csv", "id,name,coauthors,institution,year\n#1,Roy,,,\n ,Roy,,,\n")
+    expect_refusal("r.csv --marks m.csv", "\"r.csv\": line 3: {reason}")
+    expect read_file("m.csv") is none
+  })
+}
+
+test "no key changes the marks while the disk is full" with scenarios {
+  scenarios.run(main.main, autostart: false, () => {
+    run = start("--marks m.csv")
+    press(run, "{pick("P14", "P15")}m", "P14 = P15")
+    main_host().edit_disk(disk => disk.free_bytes = 0)
+    for keys in ["u", "m", "{pick("P01", "P02")}d", "m"] {
+      press(run, keys, "Refused, since it couldn't save: the disk is full.")
+      press(run, "e", "Step 13 of 13")
+      expect listed_marks(shown(run)) == ["P14 = P15"]
+      press(run, "s", "Step  0 of 13")
+    }
+
+    expect read_file("m.csv") == "{header}P14,P15,same\n"
+  })
+}
+
+test "of two runs that mark at once, one is refused, and the other's mark is kept" with scenarios {
+  scenarios.run(main.main, autostart: false, () => {
+    runs = [start("--marks m.csv"), start("--marks m.csv")]
+    runs[0].type_text("{pick("P01", "P02")}d")
+    runs[1].type_text("{pick("P14", "P15")}m")
+    scenarios.wait(5s)
+    winner = runs.find_where(run => shown(run).contains(" 1 mark ")) else panic("neither saved")
+    press(runs[1 - winner], "", "the file changed elsewhere, so start again")
+    expect listed_marks(shown(runs[1 - winner])).is_empty()
+    expect read_file("m.csv") == header + ["P01,P02,different\n", "P14,P15,same\n"][winner]
+  })
+}
