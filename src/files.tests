@@ -1,4 +1,5 @@
 // Whole runs that keep files, on a simulated machine.
+import io
 import extra/tui
 import server/scenarios {
   HostProcess, becomes_true, main_host, read_file, run_command, start_command, write_file,
@@ -41,17 +42,22 @@ fn expect_refusal(arguments: Str, message: Str) {
     == scenarios.CommandResult { exit_code: 1, stderr: "samename: {message}\n" }
 }
 
-test "marks outlast a kill" with scenarios {
+test "marks outlast a kill, and q writes the final profiles from any step" with scenarios {
   scenarios.run(main.main, autostart: false, () => {
-    first = start("--marks m.csv")
+    first = start("--marks m.csv --out o.csv")
     press(first, "{pick("P01", "P02")}d{pick("P15", "P14")}m", "2 marks")
     first.signal(:kill)
+    expect read_file("o.csv") is none
     expect read_file("m.csv") == "{header}P01,P02,different\nP14,P15,same\n"
 
-    second = start("--marks m.csv", "Step  0 of 12")
+    second = start("--marks m.csv --out o.csv", "Step  0 of 12")
     expect listed_marks(shown(second)) == ["P14 = P15", "P01 ≠ P02"]
     expect exit_code_after(second, "q") == 0
     expect read_file("m.csv") == "{header}P01,P02,different\nP14,P15,same\n"
+    written = read_file("o.csv") else panic("there's no output")
+    expect written.starts_with("id,name,profile\nP01,Wei Chen,P01\n")
+    expect written.lines()[1..].map(line => "{line.last_bytes(3)}").join(" ")
+      == "P01 P02 P01 P04 P02 P01 P02 P08 P04 P02 P01 P08 P02 P01 P01 P04"
   })
 }
 
@@ -124,5 +130,46 @@ test "of two runs that mark at once, one is refused, and the other's mark is kep
     press(runs[1 - winner], "", "the file changed elsewhere, so start again")
     expect listed_marks(shown(runs[1 - winner])).is_empty()
     expect read_file("m.csv") == header + ["P01,P02,different\n", "P14,P15,same\n"][winner]
+  })
+}
+
+test "the output needs no marks or ids, and is replaced whole, but not on Ctrl-C" with scenarios {
+  scenarios.run(main.main, autostart: false, () => {
+    write_file(
+      "r.csv",
+      """
+        name,coauthors,institution,year
+        "Chen, Wei",,Alder,2000
+        Al Roy,,Alder,2000
+        Wei Chen,,Alder,2001
+        """,
+    )
+    write_file("o.csv", papers.sample)
+    expect exit_code_after(start("r.csv --out o.csv", "3 papers"), "\x03") == 130
+    expect read_file("o.csv") == papers.sample
+    expect exit_code_after(start("r.csv --out o.csv", "3 papers"), "q") == 0
+    expect read_file("o.csv")
+      == "id,name,profile\n#1,\"Chen, Wei\",#1\n#2,Al Roy,#2\n#3,Wei Chen,#1\n"
+  })
+}
+
+test "if the folder is removed, a mark is refused and the output isn't written" with scenarios {
+  scenarios.run(main.main, autostart: false, () => {
+    main_host().run_function(() => io.make_folders("sub") catch e { panic("{e}") })
+    run = start("--marks sub/m.csv --out sub/o.csv")
+    main_host().run_function(() => io.remove("sub") catch e { panic("{e}") })
+    press(run, "{pick("P01", "P02")}d", "couldn't save: no such file or folder")
+    expect shown(run).contains("0 marks") and exit_code_after(run, "q") == 1
+    expect (run.terminal_output() + run.stderr()).contains(
+      `couldn't write "sub/o.csv": no such file or folder`
+    )
+  })
+}
+
+test "the summary is printed even if the output can't be written" with scenarios {
+  scenarios.run(main.main, autostart: false, () => {
+    run = start("--out sub/o.csv")
+    expect exit_code_after(run, "{pick("P01", "P02")}dq") == 1
+    expect run.terminal_output().contains("Corrected profiles:")
   })
 }

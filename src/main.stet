@@ -1,4 +1,4 @@
-// samename [FILE] [--marks FILE]
+// samename [FILE] [--marks FILE] [--out FILE]
 //
 // Loads paper records, and steps through their merges on the terminal until the user quits.
 import cli
@@ -8,6 +8,7 @@ import terminal
 import extra/term_ui as ui
 import ./app { App }
 import ./marks_file { BadLine, MarksFile }
+import ./output
 import ./papers { Paper }
 import ./summary
 import ./view
@@ -18,6 +19,7 @@ import ./view
 data Options {
   file: cli.File?,
   marks: cli.File?,  // keep the marks in this CSV
+  out: cli.File?,    // on q, write each paper's final profile to this CSV
 }
 
 Options is cli.Cli { file as "FILE" }
@@ -71,6 +73,16 @@ fn open(options: Options) -> App {
   App(records, marks)
 }
 
+// Returns the exit code.
+fn save_output(app: App, out: cli.File?) -> u8 {
+  file = out else return 0
+  output.save(file.path(), app.papers.value, app.history.value) catch e {
+    return io.report(1, "samename: couldn't write {e}")
+  }
+
+  0
+}
+
 fn main() -> u8 {
   options = cli.read<Options>("samename") catch e { return cli.report(e) }
   var app = open(options) catch e { return io.report(1, "samename: {e}") }
@@ -78,9 +90,12 @@ fn main() -> u8 {
     return io.report(1, "samename: can't use the terminal: {e}")
   }
 
-  for line in summary.lines(app.papers.value, app.history.value) { Console.print(line) }
-  match ending {
-    :quit => 0
+  // The output comes first, so that it's kept even if printing ends the program.
+  exit_code: u8 = match ending {
+    :quit => save_output(app, options.out)
     :interrupted => 130  // as a shell reports Ctrl-C
   }
+
+  for line in summary.lines(app.papers.value, app.history.value) { Console.print(line) }
+  exit_code
 }
