@@ -1,4 +1,5 @@
 // Whole runs that keep files, on a simulated machine.
+import file_details
 import io
 import extra/tui
 import server/scenarios {
@@ -161,7 +162,7 @@ test "if the folder is removed, a mark is refused and the output isn't written" 
     press(run, "{pick("P01", "P02")}d", "couldn't save: no such file or folder")
     expect shown(run).contains("0 marks") and exit_code_after(run, "q") == 1
     expect (run.terminal_output() + run.stderr()).contains(
-      `couldn't write "sub/o.csv": no such file or folder`
+      `couldn't write the output: "sub/o.csv": no such file or folder`
     )
   })
 }
@@ -171,5 +172,53 @@ test "the summary is printed even if the output can't be written" with scenarios
     run = start("--out sub/o.csv")
     expect exit_code_after(run, "{pick("P01", "P02")}dq") == 1
     expect run.terminal_output().contains("Corrected profiles:")
+  })
+}
+
+fn make_links() {
+  file_details.make_hard_link("r.csv", "hard")
+  file_details.make_symlink("r.csv", "to_records")
+  file_details.make_symlink("new.csv", "to_new")
+  file_details.make_symlink("to_new", "to_link")
+}
+
+test "no two of the records, the marks and the output may be one file" with scenarios {
+  scenarios.run(main.main, autostart: false, () => {
+    write_file("r.csv", papers.sample)
+    write_file("m.csv", header)
+    main_host().run_function(() => make_links() catch e { panic("{e}") })
+    for arguments in [
+      "r.csv --out ./r.csv",
+      "r.csv --marks r.csv",
+      "r.csv --marks m.csv --out hard",
+      "r.csv --out to_records",
+      "r.csv --marks m.csv --out ./m.csv",
+      "--marks new.csv --out ./new.csv",
+      "--marks new.csv --out to_link",
+    ] {
+      refused = run_command(arguments)
+      expect refused.exit_code == 1 and refused.stderr.contains("are one file")
+    }
+
+    expect read_file("r.csv") == papers.sample and read_file("m.csv") == header
+    expect read_file("new.csv") is none
+  })
+}
+
+test "the output never replaces the marks, even if they become one file later" with scenarios {
+  scenarios.run(main.main, autostart: false, () => {
+    write_file("r.csv", papers.sample)
+    run = start("--marks new.csv --out to_new")
+    main_host().run_function(() => make_links() catch e { panic("{e}") })
+    expect exit_code_after(run, "{pick("P14", "P15")}mq") == 1
+    expect read_file("new.csv") == "{header}P14,P15,same\n"
+  })
+}
+
+test "without the options nothing is written" with scenarios {
+  scenarios.run(main.main, autostart: false, () => {
+    before = main_host().edit_disk(disk => disk.files.keys())
+    expect exit_code_after(start(""), "{pick("P14", "P15")}mq") == 0
+    expect main_host().edit_disk(disk => disk.files.keys()) == before
   })
 }

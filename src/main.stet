@@ -2,6 +2,7 @@
 //
 // Loads paper records, and steps through their merges on the terminal until the user quits.
 import cli
+import file_details
 import io
 import screen_io { ScreenIo }
 import terminal
@@ -22,7 +23,7 @@ data Options {
   out: cli.File?,    // on q, write each paper's final profile to this CSV
 }
 
-Options is cli.Cli { file as "FILE" }
+Options is cli.Cli { file as "FILE", marks as "--marks FILE", out as "--out FILE" }
 
 // How long the program has to finish after a signal such as SIGTERM.
 const time_to_stop = 5s
@@ -41,13 +42,14 @@ fn run_on_screen(edit app: App) -> ui.Ending {
 }
 
 // A reason not to start, which names its file.
-type Refusal = bad_records(Text, papers.Problem) | bad_marks(Text, BadLine)
+type Refusal = bad_records(Text, papers.Problem) | bad_marks(Text, BadLine) | one_file(Text, Text)
 
 Refusal is Shown {
   fn text(self) -> LogLine {
     match self {
       :bad_records(file, problem) => "{file}: {problem}"
       :bad_marks(file, bad_line) => "{file}: {bad_line}"
+      :one_file(first, second) => "{first} and {second} are one file, so name another"
     }
   }
 }
@@ -63,7 +65,29 @@ fn load(options: Options) -> List<Paper> {
   }
 }
 
+fn refuse_shared_files(options: Options) {
+  files = [options.file, options.marks, options.out].filter_map(file => file)
+  for at, second in files {
+    for first in files[..at] {
+      if are_one_file(first.path(), second.path()) {
+        fail Refusal.one_file(first.text(), second.text())
+      }
+    }
+  }
+}
+
+fn are_one_file(first: Path, second: Path) -> Bool {
+  if io.stat(first) is not none or io.stat(second) is not none {
+    return io.is_same_file(first, second)
+  }
+
+  // Neither exists yet, so compare the places where they'd be made.
+  (a, b) = (file_details.resolve_link(first), file_details.resolve_link(second))
+  io.is_within(a, b) and io.is_within(b, a)
+}
+
 fn open(options: Options) -> App {
+  refuse_shared_files(options)
   records = load(options)
   file = options.marks else return App(records)
   marks = MarksFile.open(file.path(), records) catch BadLine(bad_line) {
@@ -74,10 +98,14 @@ fn open(options: Options) -> App {
 }
 
 // Returns the exit code.
-fn save_output(app: App, out: cli.File?) -> u8 {
-  file = out else return 0
-  output.save(file.path(), app.papers.value, app.history.value) catch e {
-    return io.report(1, "samename: couldn't write {e}")
+fn save_output(app: App, options: Options) -> u8 {
+  file = options.out else return 0
+  {
+    // Two names may turn out to be one file only once it exists, as on a disk that ignores case.
+    refuse_shared_files(options)
+    output.save(file.path(), app.papers.value, app.history.value)
+  } catch e {
+    return io.report(1, "samename: couldn't write the output: {e}")
   }
 
   0
@@ -92,7 +120,7 @@ fn main() -> u8 {
 
   // The output comes first, so that it's kept even if printing ends the program.
   exit_code: u8 = match ending {
-    :quit => save_output(app, options.out)
+    :quit => save_output(app, options)
     :interrupted => 130  // as a shell reports Ctrl-C
   }
 
