@@ -2,7 +2,7 @@
 import io
 import unicode
 import ./chain { Hop }
-import ./history { Clash, History, Mark, Verdict, are_together, is_clash, toggled }
+import ./history { Clash, History, Mark, Verdict, are_together, is_clash, keeps_together, toggled }
 import ./links { Links }
 import ./marks_file { MarksFile }
 import ./papers { Paper }
@@ -39,6 +39,9 @@ pub type App {
   // The marks in force are just those of the marks file, in its order.
   claim if @marks_file is some(file) { @history.marks == file.marks() }
 
+  // A session that has a marks file never stops saving to it.
+  claim every method except [set_scene] { (@marks_file is none) == (old @marks_file is none) }
+
   // Only two commands, with their helpers, can add a mark or lose one.
   claim every method except [toggle_mark, undo_mark, remove_mark, change_mark, set_scene] {
     @history.marks == old @history.marks
@@ -72,17 +75,24 @@ pub fn App.select_row(edit self, row: Size) { @selected_row = row }
 pub fn App.go_to(edit self, step: Size) {
   claim @scene.step == step
 
-  @set_scene(@history, step)
+  @set_scene(@history, @marks_file, step)
 }
 
-// The history and its scene change together, so that neither is ever out of date.
-fn App.set_scene(edit self, take history: Frozen<History>, step: Size) {
+// The history, its file and its scene change together, so that none is ever out of date.
+fn App.set_scene(
+  edit self,
+  take history: Frozen<History>,
+  take marks_file: Frozen<MarksFile>?,
+  step: Size,
+) {
   proved require history.links == @history.links
   proved require every mark in history.marks { history.marks.count_of(mark) == 1 }
+  proved require if marks_file is some(file) { history.marks == file.marks() }
 
   selected = @selected_paper()
   @scene = Frozen.of(Scene.at(history.value, step))
   @history = history
+  @marks_file = marks_file
   @selected_row = @scene.row_of(@scene.merge?.link.b else selected)
 }
 
@@ -165,7 +175,9 @@ pub fn App.toggle_mark(edit self, verdict: Verdict) {
   spec before = old @history.marks
   claim if old @picks is [a, b] {
     wanted = toggled(before, Mark { a: min(a, b), b: max(a, b), verdict })
-    @history.marks == wanted or @history.marks == before and names_clash(@notice, wanted)
+    @history.marks == wanted
+      or @history.marks == before
+        and (names_clash(@notice, wanted) or MarksFile.save_toggled failed)
   } else {
     @history.marks == before
   }
@@ -197,7 +209,8 @@ spec fn names_clash(notice: Notice, marks: [Mark]) -> Bool {
 // Takes away the latest mark.
 pub fn App.undo_mark(edit self) {
   spec before = old @history.marks
-  claim @history.marks == before[..max(before.size - 1, 0)]
+  claim @history.marks
+    == if MarksFile.save_toggled failed { before } else { before[..max(before.size - 1, 0)] }
 
   if @history.marks.last() is some(mark) {
     @remove_mark(mark)
@@ -215,8 +228,23 @@ fn App.remove_mark(edit self, mark: Mark) {
 // Adds a mark or takes it away, and makes the merges again. If any of them changes, this goes to
 // the step before the first that does. Returns false if it's refused, with a notice that says why.
 fn App.change_mark(edit self, mark: Mark) -> Bool {
+  spec before = old @history.marks
+  spec wanted = toggled(before, mark)
+  claim @history.marks == if result { wanted } else { before }
+
+  // Only a clash or a failure to save refuses a change, and no clash stops a mark being taken away.
+  claim result
+    or MarksFile.save_toggled failed
+    or not before.has(mark) and names_clash(@notice, wanted)
+
+  // No change is accepted until it's saved.
+  claim if result { MarksFile.save_toggled never failed }
+  claim if result and old @marks_file is not none { MarksFile.save_toggled returned _ }
+
   var marks = @history.marks.filter(other => other != mark)
   if not @history.marks.has(mark) { marks.push(mark) }
+  prove marks == wanted
+  prove if before.has(mark) { keeps_together(marks, @history.merges) }
   history = History(@history.links, marks) catch Clash { apart } {
     (text, rest) = match mark.verdict {
       :same => ("Refused: that would join ", ", marked as different.")
@@ -224,16 +252,14 @@ fn App.change_mark(edit self, mark: Mark) -> Bool {
     }
 
     @notice = Notice { text, pair: (apart.a, apart.b), rest }
+    prove is_clash(wanted, apart) and not before.has(mark)
+    prove names_clash(@notice, wanted)
     return false
   }
 
-  if @marks_file is some(file) {
-    saved = file.save_toggled(mark, @papers.value) catch e {
-      @notice = Notice { text: "Refused, since it couldn't save: {reason_unsaved(e)}." }
-      return false
-    }
-
-    @marks_file = Frozen.of(saved)
+  saved = @marks_file.map(file => Frozen.of(file.save_toggled(mark, @papers.value))) catch e {
+    @notice = Notice { text: "Refused, since it couldn't save: {reason_unsaved(e)}." }
+    return false
   }
 
   var agreed = 0
@@ -242,7 +268,7 @@ fn App.change_mark(edit self, mark: Mark) -> Bool {
   }
 
   step = if history.merges == @history.merges { @scene.step } else { agreed }
-  @set_scene(Frozen.of(history), step)
+  @set_scene(Frozen.of(history), saved, step)
   @trace_chain()
   true
 }

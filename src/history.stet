@@ -17,6 +17,11 @@ pub spec fn toggled(marks: [Mark], mark: Mark) -> [Mark] {
   if marks.has(mark) { marks.filter(other => other != mark) } else { marks + [mark] }
 }
 
+pub proof fn toggling_repeats_no_mark(marks: [Mark], mark: Mark) {
+  require every other in marks { marks.count_of(other) == 1 }
+  claim every other in toggled(marks, mark) { toggled(marks, mark).count_of(other) == 1 }
+}
+
 // Same-person marks alone would join the two papers that `apart` marks as different.
 pub data Clash { apart: Mark }
 
@@ -147,6 +152,9 @@ pub fn History.new(take links: Frozen<Links>, take marks: List<Mark>) -> History
 
 // Returns a mark of different people whose papers same-person marks alone would join, if any.
 pub fn find_clash(paper_count: Size, marks: [Mark]) -> Mark? {
+  require marks.all(mark => mark.b < paper_count)
+  claim if result is some(apart) { is_clash(marks, apart) }
+
   _ = Grouping.by_marks(paper_count, marks) catch Clash { apart } { return apart }
   none
 }
@@ -154,12 +162,43 @@ pub fn find_clash(paper_count: Size, marks: [Mark]) -> Mark? {
 // The merges that have been made so far, and the profiles that they've led to.
 type Grouping { merges: List<Merge>, profile_of: List<Size>, members: List<List<Size>> }
   claim is_assignment(@merges, @profile_of) and lists_members(@members, @profile_of)
+  claim every merge in @merges { merge.kept < merge.absorbed < @profile_of.size }
 
 // Merges along the same-person marks, oldest first.
 fn Grouping.by_marks(paper_count: Size, marks: [Mark]) -> Grouping {
+  proved require every mark in marks { mark.b < paper_count }
+  claim if fails Clash { apart } { is_clash(marks, apart) }
+  claim if succeeds {
+    result.profile_of.size == paper_count and keeps_together(marks, result.merges)
+  }
+
+  claim if succeeds {
+    every step in 0..=result.merges.size { keeps_apart(marks, result.merges[..step]) }
+  }
+
+  claim if succeeds {
+    every step, merge in result.merges {
+      merge.link.score is none and is_best([], marks, result.merges[..step], merge)
+    }
+  }
+
   members: List<List<Size>> = List.filled_by(paper_count, paper => [paper])
   var grouping = Grouping { merges: [], profile_of: each_alone(paper_count), members }
-  for mark in marks {
+  for at, mark in marks {
+    invariant grouping.profile_of.size == paper_count
+      and keeps_together(marks[..at], grouping.merges)
+    invariant every step in 0..=grouping.merges.size { keeps_apart(marks, grouping.merges[..step]) }
+    invariant every step, merge in grouping.merges {
+      merge.link.score is none and is_best([], marks, grouping.merges[..step], merge)
+    }
+
+    // The marks leave no choice about any of these merges.
+    invariant every others: List<Merge> {
+      if keeps_together(marks, others) {
+        every paper, profile in grouping.profile_of { are_together(others, paper, profile) }
+      }
+    }
+
     if mark.verdict == :different or grouping.profile_of[mark.a] == grouping.profile_of[mark.b] {
       continue
     }
@@ -176,6 +215,8 @@ fn Grouping.by_marks(paper_count: Size, marks: [Mark]) -> Grouping {
 }
 
 fn Grouping.merge(edit self, link: MergeLink) {
+  proved require not are_together(@merges, link.a, link.b)
+
   (a, b) = (@profile_of[link.a], @profile_of[link.b])
   merge = Merge { link, kept: min(a, b), absorbed: max(a, b) }
   apply(merge, edit @profile_of, edit @members)
@@ -250,6 +291,16 @@ pub fn History.assignment_at(self, step: Size) -> List<Size> {
   ends_in
 }
 
+// A profile is known by one of its own papers.
+pub proof fn profile_is_a_member(history: History, step: Size) {
+  require step <= history.merges.size
+  claim every paper: Size {
+    are_together(history.merges[..step], paper, profile_after(history.merges[..step], paper))
+  }
+
+  if step > 0 { profile_is_a_member(history, step - 1) }
+}
+
 // Returns the papers in each profile at this step, in the order of the file.
 pub fn History.profiles_at(self, step: Size) -> List<List<Size>> {
   require step <= @merges.size
@@ -270,9 +321,11 @@ pub fn History.profiles_at(self, step: Size) -> List<List<Size>> {
     }
   }
 
-  // No profile that's handed out holds both papers of a mark.
+  // No profile that's handed out holds two papers that are marked as different.
   claim every profile in result {
-    every mark in @marks { not (profile.has(mark.a) and profile.has(mark.b)) }
+    every mark in @marks {
+      if mark.verdict == :different { not (profile.has(mark.a) and profile.has(mark.b)) }
+    }
   }
 
   var profiles = List.filled(@links.paper_count, List<Size>())

@@ -2,7 +2,7 @@
 import csv
 import io
 import unicode
-import ./history { Mark, Verdict }
+import ./history { Mark, Verdict, toggled }
 import ./papers { Paper }
 
 // A row of the file. `mark` is none while it waits for a paper that isn't in the records.
@@ -60,14 +60,35 @@ pub fn MarksFile.open(path: Path, papers: [Paper]) -> MarksFile {
 
 // Adds a mark as the last row, or takes it away if it's there. Returns the file once that's saved.
 pub fn MarksFile.save_toggled(self, mark: Mark, papers: [Paper]) -> MarksFile {
+  claim if succeeds { result.marks() == toggled(@marks(), mark) }
+
+  // Every other row keeps its place, including those that wait.
+  claim if succeeds {
+    result.entries.filter(entry => entry.mark != mark)
+      == @entries.filter(entry => entry.mark != mark)
+  }
+
+  // A failure to write is never hidden.
+  claim if succeeds { io.update returned _ }
+
   var entries = @entries.filter(entry => entry.mark != mark)
+  proof drops_just_that_mark(@entries, mark)
   if not @marks().has(mark) {
     entries.push(Entry { a: papers[mark.a].id, b: papers[mark.b].id, verdict: mark.verdict, mark })
   }
 
+  prove in_force(entries) == toggled(in_force(@entries), mark)
+  proof history.toggling_repeats_no_mark(in_force(@entries), mark)
   contents = format(entries)
   replace_contents(@path, @contents, contents)
   MarksFile { path: @path, contents, entries }
+}
+
+proof fn drops_just_that_mark(entries: [Entry], mark: Mark) {
+  claim in_force(entries.filter(entry => entry.mark != mark))
+    == in_force(entries).filter(other => other != mark)
+
+  if entries.size > 0 { drops_just_that_mark(entries[..entries.size - 1], mark) }
 }
 
 fn format(entries: [Entry]) -> List<u8> {
@@ -107,6 +128,10 @@ fn put_back(path: Path, before: [u8], after: [u8]) {
 }
 
 fn parse(contents: [u8], papers: [Paper]) -> List<Entry> {
+  claim if succeeds {
+    every mark in in_force(result) { in_force(result).count_of(mark) == 1 }
+  }
+
   text = contents.utf8()
     else fail BadLine { line: first_line_not_utf8(contents), flaw: :not_csv(:invalid_utf8) }
   var reader = csv.reader(text, ',')
@@ -119,6 +144,10 @@ fn parse(contents: [u8], papers: [Paper]) -> List<Entry> {
 
   var entries = List<Entry>(), seen = Set<(Text, Text, Verdict)>(), lines = Map<Mark, Size>()
   while reader.next() {
+    invariant every mark: Mark {
+      in_force(entries).count_of(mark) == if lines.has(mark) { 1 } else { 0 }
+    }
+
     entry = read_row(reader, positions)
     if entry.mark is some(mark) {
       if lines.has(mark) { continue }

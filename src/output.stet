@@ -1,7 +1,7 @@
 // The CSV that gives every paper's final profile.
 import csv
 import io
-import ./history { History, are_together }
+import ./history { History, are_together, profile_is_a_member }
 import ./papers { Paper }
 
 pub fn save(path: Path, papers: [Paper], history: History) {
@@ -26,5 +26,6 @@ fn first_papers(history: History) -> List<Size> {
       and every earlier in 0..first { not are_together(history.merges, paper, earlier) }
   }
 
+  proof profile_is_a_member(history, history.merges.size)
   history.assignment_at(history.merges.size)
 }
