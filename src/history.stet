@@ -136,6 +136,9 @@ pub fn History.new(take links: Frozen<Links>, take marks: List<Mark>) -> History
 
   var grouping = Grouping.by_marks(links.paper_count, marks)
 
+  // Marks pile up from run to run, so they're searched only for a link between two marked profiles.
+  var is_marked = marked_profiles(marks, grouping.profile_of)
+
   // Profiles only grow, so a link that's refused once stays refused, and one pass is enough.
   for at, link in links.ranked {
     invariant grouping.profile_of.size == links.paper_count
@@ -144,10 +147,42 @@ pub fn History.new(take links: Frozen<Links>, take marks: List<Mark>) -> History
       not is_permitted(marks, grouping.merges, scored(links.ranked[done]))
     }
 
-    if permits(marks, grouping.profile_of, scored(link)) { grouping.merge(scored(link)) }
+    invariant flags_marked(is_marked, marks, grouping.profile_of)
+
+    (a, b) = (grouping.profile_of[link.a], grouping.profile_of[link.b])
+    if a == b { continue }
+    if is_marked[a] and is_marked[b] and not permits(marks, grouping.profile_of, scored(link)) {
+      continue
+    }
+
+    is_marked[min(a, b)] = is_marked[a] or is_marked[b]
+    grouping.merge(scored(link))
   }
 
   History { links, marks, merges: grouping.merges }
+}
+
+// Returns for each profile whether it holds a marked paper.
+fn marked_profiles(marks: [Mark], profile_of: [Size]) -> List<Bool> {
+  claim flags_marked(result, marks, profile_of)
+
+  var is_marked = List.filled(profile_of.size, false)
+  for at, mark in marks {
+    invariant flags_marked(is_marked, marks[..at], profile_of)
+
+    is_marked[profile_of[mark.a]] = true
+    is_marked[profile_of[mark.b]] = true
+  }
+
+  is_marked
+}
+
+spec fn flags_marked(is_marked: [Bool], marks: [Mark], profile_of: [Size]) -> Bool {
+  is_marked.size == profile_of.size and every mark in marks {
+    mark.b < profile_of.size
+      and is_marked.get(profile_of[mark.a]) == true
+      and is_marked.get(profile_of[mark.b]) == true
+  }
 }
 
 // Returns a mark of different people whose papers same-person marks alone would join, if any.
@@ -438,15 +473,7 @@ pub fn History.blocked_links(self, step: Size) -> List<Link?> {
     if mark.verdict == :different { profile_of[mark.a] != profile_of[mark.b] }
   }
 
-  var is_marked = List.filled(profile_of.size, false)
-  for at, mark in @marks {
-    invariant every done in 0..at {
-      is_marked[profile_of[@marks[done].a]] and is_marked[profile_of[@marks[done].b]]
-    }
-
-    is_marked[profile_of[mark.a]] = true
-    is_marked[profile_of[mark.b]] = true
-  }
+  is_marked = marked_profiles(@marks, profile_of)
 
   // The first link between two profiles is their strongest.
   var strongest = Map<(Size, Size), Link>()
