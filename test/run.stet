@@ -4,7 +4,7 @@
 import exec
 import io
 import net
-import settings
+import system
 import tasks
 import extra/tui
 
@@ -59,7 +59,7 @@ fn database_records() -> Text {
 }
 
 fn main() {
-  program = settings.program("PROGRAM") else panic("PROGRAM isn't set")
+  program = Env.get("PROGRAM") else panic("PROGRAM isn't set")
   options = exec.Start {
     input: :terminal,
     output: :terminal,
@@ -69,7 +69,7 @@ fn main() {
   }
 
   // This is the walk through the sample in README.md.
-  :started(on_sample) = exec.start(program, options) else panic("it didn't start")
+  :started(on_sample) = exec.start("{program}", options) else panic("it didn't start")
   play(on_sample, [
     ("", "16 papers in 16 profiles"),
     ("e", "16 papers in 4 profiles"),
@@ -119,4 +119,28 @@ fn main() {
     ("u", "are no longer marked."),
     ("s", "500,000 papers in 500,000 profiles"),
   ])
+
+  // A thousand kept marks each join two scholars, and a thousand more each part one.
+  kept = List.filled_by(1000, at => {
+    "P{at * 30},P{at * 30 + 10},same\nP{at * 30 + 20},P{at * 30 + 21},different\n"
+  })
+
+  marks = "a,b,mark\ngone,P0,same\n{kept.join("")}"
+  io.save("marks.csv", marks)
+  :started(with_files) = exec.start(
+    "{program} database.csv --marks marks.csv --out out.csv",
+    options,
+  ) else panic("it didn't start")
+  play(with_files, [
+    ("", "2,000 marks, 1 waiting"),
+    ("e", "500,000 papers in 50,000 profiles"),
+    ("/P19\r /P499999\r m", "2,001 marks, 1 waiting"),
+    ("d", "Refused: your marks join P19 and P499999"),
+  ])
+
+  if io.read_text("marks.csv") != "{marks}P19,P499999,same\n" { panic("the marks weren't kept") }
+  written = io.read_text("out.csv")
+  if written.count("\n") != 500_001 or not written.ends_with("\nP499999,Al Roy49999,P0\n") {
+    panic("the output doesn't have the final profiles")
+  }
 }
