@@ -38,7 +38,8 @@ None.
   refused, so that their marks aren't lost. Start again to read them. A file that was only removed
   is saved again whole.
 - `--out` is written on `q` alone, with the final profiles. If that fails, the summary is still
-  printed, and the exit code is 1.
+  printed, and the exit code is 1. It fails too if two of the files have become one since the start.
+- Both files are written with LF line endings, and with quotes only where a cell needs them.
 - Of links with equal scores, the one whose later paper is first in the file goes first, and then
   the one whose earlier paper is.
 - A surname is the last word of a name, or all that's before its comma. So write "van der Berg, Jo".

@@ -5,6 +5,7 @@ fused two different researchers. It runs full-screen, in a terminal of 80 by 24 
     stet build
     tmp/main                    # opens the made-up sample
     tmp/main src/sample.csv     # opens a file of records
+    tmp/main src/sample.csv --marks marks.csv --out profiles.csv
 
 In the sample, a kelp ecologist and a cryptographer have been rolled into one profile.
 
@@ -18,7 +19,32 @@ In the sample, a kelp ecologist and a cryptographer have been rolled into one pr
 4. Press `d` to mark them as different people, and `r` to replay.
 5. Press `q`. Your marks and the corrected profiles are printed. No file is changed.
 
+To join the pieces of someone who moved or changed name, pick two of their papers, such as P14 and
+P15, and press `m`. Such marks merge first, oldest first, whatever the names, and a chain draws them
+as `═══`. The same key takes a mark away, and `u` takes away the latest. An `m` or `d` is refused if
+same-person marks alone would then join two papers that are marked as different.
+
 ← and → step through the merges, `/` finds a paper, and `?` lists every key.
+
+## Keeping the corrections
+Nothing is written without these options. No two of their files and the records may be one file.
+
+`--marks FILE` is read at the start, if it's there, and saved at each change. Every paper needs an
+id of its own. The file has a row for each mark, oldest first:
+
+    a,b,mark
+    P01,P02,different
+    P14,P15,same
+
+A mark that names an absent id waits in its place, and the list of marks says how many wait. A bad
+row, or a mark that the earlier ones would have refused, stops the start with its line. A change
+that can't be saved is refused. So is any change after another run or an editor has changed the
+file, until you start again.
+
+`--out FILE` is replaced on `q`, but not on Ctrl-C. It has the columns `id`, `name` and `profile`,
+which is the id of the first paper in that paper's final profile. If it can't be written, the
+summary is still printed, and the exit code is 1. Cells are written as they are, so a spreadsheet
+would take an id or a name that begins with `=` for a formula.
 
 ## Records
 A file is UTF-8 CSV with a row for each paper. It needs the columns `name`, `coauthors` (separated
@@ -40,12 +66,13 @@ could be the paper's own author is ignored.
 
 Two papers are linked if they score 40 or more and their names don't conflict. Two profiles score
 what the strongest link between them scores. A merge is permitted if there's such a link, and it
-wouldn't put marked papers together.
+wouldn't join papers that are marked as different. A same-person mark is a link too, which needs no
+points and outranks every score.
 
 Every two papers with one surname are compared, coauthor by coauthor. 10,000 of them load in about
 4 seconds, or 14 if each has 20 coauthors, and 1,200 with 3,000 coauthors each take nearly a minute.
 3,000 that are all linked to each other take about 200 MB. With ten papers to a surname, 800,000
-load in about 3 seconds and take 600 MB.
+load in about 3 seconds and take 600 MB. With 10,000 marks on those, a new mark takes about a second.
 
 ## Limits
 The input can't settle these, so they get no warning:
@@ -65,10 +92,12 @@ These hold for any papers and any marks:
 - Each paper is in exactly one profile at every step, and has exactly one row in the list.
 - Papers marked as by different people are never in one profile, even through a chain of merges. No
   bracket in the list goes around papers from two profiles.
-- The highest-scoring permitted merge always goes first, and merging goes on until none is left.
-- Two papers are linked just when their names don't conflict and they have 40 points by the table
-  above, and the link has those points. No such link is missed, and no other is invented.
-- Two papers are never linked unless they share a surname, and a coauthor or an institution too.
+- Papers marked as by the same person always end in one profile.
+- Same-person marks merge first, oldest first. Then the highest-scoring permitted merge always goes
+  first, and merging goes on until none is left.
+- Marks aside, two papers are linked just when their names don't conflict and they have 40 points by
+  the table above, and the link has those points. No such link is missed, and no other is invented.
+- Only a mark links two papers unless they share a surname, and a coauthor or an institution too.
 - Names with different suffixes conflict. Otherwise, names with one surname conflict only if two of
   their given names differ, and neither is the other's initial.
 - Two names are the same in full only if they have the same suffix or none, and all the same letters
@@ -79,10 +108,17 @@ These hold for any papers and any marks:
   step doesn't change.
 - Marking two papers adds just that mark, or takes just that one away. Undo takes away just the
   latest, and no other command changes the marks.
+- A change is refused only if its save fails, or if it's a new mark with which same-person marks
+  alone would join a pair that's marked as different. Then the notice has that pair. Either way, the
+  marks stay as they were.
+- With a marks file, no change is accepted unless the call that writes the file has succeeded. The
+  marks in force are just those of the rows that the program holds for that file, in their order,
+  and a change leaves every other row in its place, including those that wait.
 - The rows, merge, runner-up and blocked links that the screen is drawn from are always those of the
   current step and the current marks.
 - The link that a mark blocks is the strongest between its two papers' profiles.
 - The profiles chosen for the summary are just the final ones that hold a marked paper.
+- The paper chosen for the output's `profile` is the first one in that paper's final profile.
 
 The proofs begin once names have been split, and stop at the values that are drawn or printed. So
 these are only tested:
@@ -91,13 +127,17 @@ these are only tested:
 - What counts as an initial or a placeholder, which spellings are the same name or institution, and
   that every coauthor who can't be the author is kept. Names that are the same in full get 25 points
   and not 15, but that's only tested too.
+- The text of the marks file and the output, and so that reopening gives the same marks and merges,
+  and that the output has each paper once. Which rows wait or are refused, and at which line.
+- That a kill, a power cut, a failing disk or a second run loses no accepted mark and leaves no half
+  of a marks file. When the output is written, and which names are one file.
 - The order of ties, the chain between two picks, and the step that a mark or a replay goes to.
 - That a profile is never split over two brackets, and the colors of a merge's two sides.
 - Which command each key runs, which papers are picked, finding a paper, and all the text of the
   screen and the summary, including that a long id keeps its end.
 
 A plain model, which scores papers by itself and keeps its own list of the curator's marks, is
-compared with the merges, the summary and the screen, on generated records and keys.
+compared with the merges, the summary, the output and the screen, on generated records and keys.
 
 It isn't proved that the program never panics. That a step, a row or a marked paper exists is
 checked at run time, and a key that failed such a check would be undone.
