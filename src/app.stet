@@ -213,6 +213,8 @@ pub fn App.undo_mark(edit self) {
     == if MarksFile.save_toggled failed { before } else { before[..max(before.size - 1, 0)] }
 
   if @history.marks.last() is some(mark) {
+    // No mark is there twice, so only the last one goes.
+    prove toggled(@history.marks, mark) == @history.marks[..@history.marks.size - 1]
     @remove_mark(mark)
   } else {
     @notice = Notice { text: "There are no marks." }

@@ -141,6 +141,7 @@ pub fn History.new(take links: Frozen<Links>, take marks: List<Mark>) -> History
 
   // Profiles only grow, so a link that's refused once stays refused, and one pass is enough.
   for at, link in links.ranked {
+    // Every paper keeps a profile. Without this, the proof takes a long search.
     invariant grouping.profile_of.size == links.paper_count
     invariant every step in 0..=grouping.merges.size { keeps_apart(marks, grouping.merges[..step]) }
     invariant every done in 0..at {
@@ -167,9 +168,7 @@ fn marked_profiles(marks: [Mark], profile_of: [Size]) -> List<Bool> {
   claim flags_marked(result, marks, profile_of)
 
   var is_marked = List.filled(profile_of.size, false)
-  for at, mark in marks {
-    invariant flags_marked(is_marked, marks[..at], profile_of)
-
+  for mark in marks {
     is_marked[profile_of[mark.a]] = true
     is_marked[profile_of[mark.b]] = true
   }
@@ -437,7 +436,6 @@ pub fn History.joining_step(self, a: Size, b: Size) -> Size? {
   for at, merge in @merges {
     invariant profile_a == profile_after(@merges[..at], a)
     invariant profile_b == profile_after(@merges[..at], b)
-    invariant every step in 0..=at { not are_together(@merges[..step], a, b) }
 
     if profile_a == merge.absorbed { profile_a = merge.kept }
     if profile_b == merge.absorbed { profile_b = merge.kept }
@@ -469,10 +467,6 @@ pub fn History.blocked_links(self, step: Size) -> List<Link?> {
 
   // This runs at every step, so more marks mustn't mean more passes over the links.
   profile_of = @assignment_at(step)
-  prove every mark in @marks {
-    if mark.verdict == :different { profile_of[mark.a] != profile_of[mark.b] }
-  }
-
   is_marked = marked_profiles(@marks, profile_of)
 
   // The first link between two profiles is their strongest.
