@@ -69,7 +69,7 @@ pub fn MarksFile.save_toggled(self, mark: Mark, papers: [Paper]) -> MarksFile {
   }
 
   // A failure to write is never hidden.
-  claim if succeeds { io.update returned _ }
+  claim if succeeds { io.update returned _ and io.update never failed }
 
   var entries = @entries.filter(entry => entry.mark != mark)
   proof drops_just_that_mark(@entries, mark)
