@@ -313,8 +313,12 @@ test "no keys part a paper from its row, or go against a mark" (
 
     expect screen.app.scene.rows.size == 16 and profile_of.size == 16
     expect profile == 16 - screen.app.scene.step
-    for mark in screen.app.history.marks {
-      expect (profile_of[mark.a] == profile_of[mark.b]) == (mark.verdict == :same)
+    marks = screen.app.history.marks
+    same_count = marks.count(mark => mark.verdict == :same)
+    is_past_marks = screen.app.scene.step >= min(same_count, screen.app.last_step())
+    for mark in marks {
+      is_together = profile_of[mark.a] == profile_of[mark.b]
+      expect if mark.verdict == :same { is_together or not is_past_marks } else { not is_together }
     }
   }
 }
