@@ -1,7 +1,13 @@
 # Notes
 
 ## Open questions about the spec
-None.
+- What if one file of records has two ids that count as one, such as `ab` and `AB`? They stay two
+  papers, and each is named only by its exact id, since otherwise a mark on them wouldn't be read
+  back (rule 13). Any other spelling names neither, so its mark waits, as it did before. Rule 15
+  can't hold for these, since their spelling is all that tells them apart. And with an export that
+  lacks one of them, the row `ab,AB` is paired with itself, and `ab,X` and `AB,X` are one mark.
+- Is `doi:doi:P01` the same as `doi:P01`? It's taken not to be, since one prefix is set aside from
+  each id that has one. Otherwise `doi:P01` would be the same as two ids that differ.
 
 ## Rules that must always hold
 1. Each paper's author entry is in exactly one profile at every step.
@@ -20,6 +26,8 @@ None.
 13. A mark that the screen has accepted is in my marks file until I take it away, and opening the
     same records with that file gives the same merges.
 14. The output has every paper exactly once, in the profile that the last step shows.
+15. A new export that only respells my papers' ids, in the case of A to Z or by one leading
+    `https://doi.org/` or `doi:`, gives the same merges, with the same marks in force.
 
 ## Other rules that a user would notice
 - A paper has one author entry, and its coauthors are only evidence.
@@ -30,10 +38,13 @@ None.
   So neither key turns a mark into the other kind. `u` never takes away a mark that waits.
 - Nothing is written without `--marks` or `--out`. No two of those and the records may be one file.
 - With `--marks`, every paper needs an id of its own, and a change that can't be saved is refused.
-- A mark that names an absent id waits, in its place in the file. It can't clash with another mark
-  until it's in force, but it's a bad row if its two ids are the same.
-- In a marks file, case counts, and blank lines and spaces around a cell don't. An empty file has a
-  bad header. A save keeps each row's ids in their order, and drops the repeats of a mark.
+- A mark waits, in its place in the file, while one of its ids names no paper. It can't clash with
+  another mark until it's in force, but it's a bad row if its two ids count as one.
+- In a marks file, case counts in the header and in `same` and `different`. Blank lines and spaces
+  around a cell don't count. An empty file has a bad header.
+- A save keeps each old row's ids as they were written, in their order, and drops the repeats of a
+  mark, however they're spelled. A new row has the records' ids, as do the screen, the summary and
+  the output.
 - If another run or a person has changed the marks file since this run read or saved it, a change is
   refused, so that their marks aren't lost. Start again to read them. A file that was only removed
   is saved again whole.
