@@ -3,9 +3,10 @@ import csv
 import io
 import unicode
 import ./history { Mark, Verdict, toggled }
+import ./ids { Named }
 import ./papers { Paper }
 
-// A row of the file. `mark` is none while it waits for a paper that isn't in the records.
+// A row of the file, with its ids as they're written. `mark` is none while one names no paper.
 pub data Entry { a: Text, b: Text, verdict: Verdict, mark: Mark? }
 
 pub type MarksFile {
@@ -139,21 +140,18 @@ fn parse(contents: [u8], papers: [Paper]) -> List<Entry> {
     fail BadLine { line: reader.line, flaw: :bad_header }
   }
 
-  var positions = Map<Text, Size>()
-  for at, paper in papers { positions[paper.id] = at }
-
-  var entries = List<Entry>(), seen = Set<(Text, Text, Verdict)>(), lines = Map<Mark, Size>()
+  index = ids.Index(papers)
+  var entries = List<Entry>(), seen = Set<(Named, Named, Verdict)>(), lines = Map<Mark, Size>()
   while reader.next() {
     invariant every mark: Mark {
       in_force(entries).count_of(mark) == if lines.has(mark) { 1 } else { 0 }
     }
 
-    entry = read_row(reader, positions)
+    (entry, a, b) = read_row(reader, index)
     if entry.mark is some(mark) {
       if lines.has(mark) { continue }
       lines[mark] = reader.line
-    } else if seen.has((entry.b, entry.a, entry.verdict))
-        or not seen.add((entry.a, entry.b, entry.verdict)) {
+    } else if seen.has((b, a, entry.verdict)) or not seen.add((a, b, entry.verdict)) {
       continue
     }
 
@@ -172,15 +170,20 @@ fn first_line_not_utf8(contents: [u8]) -> Size {
 // No paper's id has spaces around it, so with those a mark would wait forever.
 fn cells(row: csv.Reader) -> List<Text> { row.row.map(cell => "{unicode.trim(cell)}") }
 
-fn read_row(row: csv.Reader, positions: Map<Text, Size>) -> Entry {
+// Returns the row, and what each of its ids names.
+fn read_row(row: csv.Reader, index: ids.Index) -> (Entry, Named, Named) {
   line = row.line
   [a, b, word] = cells(row) else fail BadLine { line, flaw: :not_csv(:wrong_cell_count) }
   if a.is_empty() or b.is_empty() { fail BadLine { line, flaw: :blank_id } }
-  if a == b { fail BadLine { line, flaw: :paired_with_itself(a) } }
+  (first, second) = (index.find(a), index.find(b))
+  if first == second { fail BadLine { line, flaw: :paired_with_itself(a) } }
   verdict = Verdict.from_name(word) else fail BadLine { line, flaw: :bad_verdict }
-  (some(x), some(y)) = (positions.get(a), positions.get(b))
-    else return Entry { a, b, verdict, mark: none }
-  Entry { a, b, verdict, mark: Mark { a: min(x, y), b: max(x, y), verdict } }
+  mark: Mark? = match (first, second) {
+    (:paper(x), :paper(y)) => Mark { a: min(x, y), b: max(x, y), verdict }
+    else => none
+  }
+
+  (Entry { a, b, verdict, mark }, first, second)
 }
 
 // Fails at the first mark that the earlier ones would have refused. `lines` has each mark's line.

@@ -3,10 +3,10 @@ import ./model
 
 with Fs, Disk, FileInfo, FileControl = FakeDisk.new()
 
-fn opened(contents: [u8]) -> MarksFile {
+fn opened(contents: [u8], records: Str = papers.sample) -> MarksFile {
   run_as_written()
   Fs.files["m.csv"] = copy contents
-  MarksFile.open("m.csv", papers.read(papers.sample))
+  MarksFile.open("m.csv", papers.read(records))
 }
 
 fn refusal(contents: [u8]) -> Text {
@@ -34,8 +34,7 @@ test "a repeated mark counts once, where it's first, with its ids in either orde
 }
 
 test "marks that wait clash with nothing" {
-  file =
-    opened("{header}P01,P02,different\nP01,X,same\nX,P02,same\nX,P02,different\np01,P02,same\n")
+  file = opened("{header}P01,P02,different\nP01,X,same\nX,P02,same\nX,P02,different\nP1,P02,same\n")
   expect file.marks().size == 1 and file.waiting_count() == 4
 }
 
@@ -54,6 +53,9 @@ test "a bad row is refused, with its line" {
     ("P03,P04,maybe", "a mark is either same or different"),
     ("P03,P03,same", "P03 is paired with itself"),
     ("X,X,different", "X is paired with itself"),
+    ("p03,doi:P03,same", "p03 is paired with itself"),
+    ("X,https://doi.org/x,different", "X is paired with itself"),
+    ("p02,doi:P01,same", "same-person marks join P01 and P02, which are marked as different"),
     ("P03,,same", "a mark needs two ids"),
     ("P02,P01,same", "same-person marks join P01 and P02, which are marked as different"),
     ("\"P03,P04,same", "a quote isn't closed"),
@@ -105,6 +107,38 @@ test "a save keeps the other rows in their places, and leaves no repeat of a mar
   file = opened("{header}P01,P02,different\nX,P01,same\nP09,P04,same\nP02,P01,different\n")
   _ = file.toggle(moved).toggle(wei_and_wen)
   expect io.read_text("m.csv") == "{header}X,P01,same\nP09,P04,same\nP14,P15,same\n"
+}
+
+test "a repeat counts once however it's spelled, and a save keeps the first spelling" {
+  file = opened("{header}DOI:p02,p01,different\nx,p01,same\nP01,P02,different\ndoi:P01,X,same\n")
+  expect file.marks() == [wei_and_wen] and file.waiting_count() == 1
+  _ = file.toggle(moved)
+  expect io.read_text("m.csv") == "{header}DOI:p02,p01,different\nx,p01,same\nP14,P15,same\n"
+}
+
+test "an id that's absent isn't taken for a paper whose id is what follows its prefix" {
+  records = papers.sample.replace("P01", "doi:p01")
+  expect opened("{header}doi:doi:p01,doi:p01,same\n", records).waiting_count() == 1
+}
+
+test "marks on papers whose ids count as one are read back, and never move or get lost" {
+  records = papers.sample.replace("P02", each("p01", "doi:P01"))
+  marks = [
+    wei_and_wen,
+    Mark { a: 0, b: 2, verdict: :different },
+    Mark { a: 1, b: 2, verdict: :different },
+  ]
+  var file = opened(header, records)
+  for mark in marks { file = file.save_toggled(mark, papers.read(records)) }
+  saved = io.read_text("m.csv")
+  expect opened(saved, records).marks() == marks
+
+  // In this export nothing says which paper is which.
+  unclear = papers.sample.replace("P01", "DOI:p01").replace("P02", "DOI:P01")
+  waiting = opened(saved, unclear)
+  expect waiting.marks().is_empty() and waiting.waiting_count() == 3
+  _ = waiting.save_toggled(moved, papers.read(unclear))
+  expect io.read_text("m.csv") == "{saved}P14,P15,same\n"
 }
 
 test "a mark is read back whatever its papers' ids are" (first: Text, second: Text) {
