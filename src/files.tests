@@ -81,7 +81,7 @@ test "a mark waits in its place until its paper is back" with scenarios {
 
 test "a bad marks file refuses the start, and stays as it is" with scenarios {
   scenarios.run(main.main, autostart: false, () => {
-    for row in ["P03,P04,maybe", "P03,P03,same", "P03,,same", "P02,P01,same"] {
+    for row in ["P03,P04,maybe", "P03,P03,same", "P03,,same", "P02,P01,same", "p02,doi:P01,same"] {
       contents = "{header}P01,P02,different\n{row}\n"
       write_file("m.csv", contents)
       refused = run_command("--marks m.csv")
@@ -91,6 +91,74 @@ test "a bad marks file refuses the start, and stays as it is" with scenarios {
 
     write_file("m.csv", "{header}P01,P02,different\nP02,P01,different\n")
     _ = start("--marks m.csv", " 1 mark ─")
+  })
+}
+
+const doi_marks = header
+  + "10.5555/KELP.01,10.5555/kelp.02,different\n"
+  + "https://doi.org/10.5555/kelp.14,DOI:10.5555/Kelp.15,same\n"
+
+// Each id has `stem` in place of its P.
+fn sample_with_ids(stem: Str) -> Text { papers.sample.replace("\nP", "\n{stem}") }
+
+test "marks hold under other spellings, and the summary has the records' ids" with scenarios {
+  scenarios.run(main.main, autostart: false, () => {
+    write_file("r.csv", sample_with_ids("10.5555/Kelp."))
+    write_file("m.csv", doi_marks)
+    run = start("r.csv --marks m.csv", "Step  0 of 12")
+    press(run, "", " 2 marks ─")
+    expect exit_code_after(run, "q") == 0 and read_file("m.csv") == doi_marks
+    expect run.terminal_output().contains("  10.5555/Kelp.01 and 10.5555/Kelp.02")
+    expect run.terminal_output().contains("  10.5555/Kelp.14 and 10.5555/Kelp.15")
+  })
+}
+
+test "marks hold when the records' ids gain a prefix, which the output has too" with scenarios {
+  scenarios.run(main.main, autostart: false, () => {
+    stem = "https://doi.org/10.5555/KELP."
+    write_file("r.csv", sample_with_ids(stem))
+    write_file("m.csv", doi_marks)
+    run = start("r.csv --marks m.csv --out o.csv", "Step  0 of 12")
+    press(run, "", " 2 marks ─")
+    expect exit_code_after(run, "q") == 0
+    written = read_file("o.csv") else panic("there's no output")
+    expect written.lines()[2] == "{stem}02,Wen Chen,{stem}02"
+    expect written.lines()[15] == "{stem}15,Wei Chen,{stem}01"
+  })
+}
+
+test "a row keeps its spelling through a save, until its key takes it away" with scenarios {
+  scenarios.run(main.main, autostart: false, () => {
+    write_file("m.csv", "{header}p02,p01,different\n")
+    run = start("--marks m.csv", "Step  0 of 11")
+    press(run, "", "P01 ≠ P02")
+    press(run, "{pick("P14", "P15")}ms", "Step  0 of 12")
+    expect read_file("m.csv") == "{header}p02,p01,different\nP14,P15,same\n"
+    press(run, "{pick("P01", "P02")}ds", "Step  0 of 13")
+    expect read_file("m.csv") == "{header}P14,P15,same\n"
+
+    write_file("m.csv", "{header}doi:p15,p14,same\n")
+    press(start("--marks m.csv", "Step  0 of 13"), "{pick("P14", "P15")}ms", "Step  0 of 12")
+    expect read_file("m.csv") == header
+  })
+}
+
+test "u takes away a mark that's in the file under two spellings" with scenarios {
+  scenarios.run(main.main, autostart: false, () => {
+    write_file("m.csv", "{header}P01,P02,different\ndoi:p02,p01,different\n")
+    run = start("--marks m.csv", "Step  0 of 11")
+    press(run, "", " 1 mark ─")
+    press(run, "us", "Step  0 of 12")
+    press(run, "", " 0 marks ─")
+    expect read_file("m.csv") == header
+  })
+}
+
+test "a mark waits if its id differs in any other way" with scenarios {
+  scenarios.run(main.main, autostart: false, () => {
+    rows = ["P1", "doi.org/P01", "doi:doi:P01"].map(id => "{id},P02,different\n")
+    write_file("m.csv", header + rows.join(""))
+    press(start("--marks m.csv", "Step  0 of 12"), "", "0 marks, 3 waiting")
   })
 }
 

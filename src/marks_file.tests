@@ -96,6 +96,46 @@ test "the line that's refused is the first that the earlier ones would have refu
   }
 }
 
+// One way to write an id. The Choices 3 and 4 are ids that no paper has.
+data Spelling { id: Choice, prefix: Choice, is_upper: Bool }
+
+fn Spelling.text(self) -> Text {
+  prefix = ["", "doi:", "DOI:", "https://doi.org/", "Https://DOI.org/"][@prefix]
+  "{prefix}10.5555/{if @is_upper { "KELP" } else { "kelp" }}.{@id}"
+}
+
+test "however the ids are spelled, the same marks are in force, wait or are refused" (
+  export: [(Choice, Bool); 3],
+  rows: List<(Spelling, Spelling, Verdict)>,
+) {
+  var records = "id,name,coauthors,institution,year\n"
+  for id, (prefix, is_upper) in export {
+    records.add("{Spelling { id, prefix, is_upper }.text()},Roy,,,\n")
+  }
+
+  // What's expected comes from the numbers alone. A bad row is tried, and then left out.
+  var text = "{header}", distinct = List<Mark>()
+  for (first, second, verdict) in rows.first_items(12) {
+    row = "{first.text()},{second.text()},{verdict.name}\n"
+    line = text.count("\n") + 1
+    if first.id == second.id {
+      expect opened(text + row, records) fails BadLine { line, flaw: :paired_with_itself(_) }
+      continue
+    }
+
+    mark = Mark { a: min(first.id, second.id), b: max(first.id, second.id), verdict }
+    if model.clashes((distinct + [mark]).filter(other => other.b < 3)).is_empty() {
+      text.add(row)
+      distinct.push_unique(mark)
+    } else {
+      expect opened(text + row, records) fails BadLine { line, flaw: :clash(_, _) }
+    }
+  }
+
+  expected: List<Mark?> = distinct.map(mark => if mark.b < 3 { mark } else { none })
+  expect opened(text, records).entries.map(entry => entry.mark) == expected
+}
+
 const wei_and_wen = Mark { a: 0, b: 1, verdict: :different }
 const moved = Mark { a: 13, b: 14, verdict: :same }
 
