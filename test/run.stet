@@ -120,9 +120,11 @@ fn main() {
     ("s", "500,000 papers in 500,000 profiles"),
   ])
 
-  // A thousand kept marks each join two scholars, and a thousand more each part one.
+  // A thousand kept marks each join two scholars, and a thousand more each part one. Half of their
+  // ids are spelled another way than in the records.
   kept = List.filled_by(1000, at => {
-    "P{at * 30},P{at * 30 + 10},same\nP{at * 30 + 20},P{at * 30 + 21},different\n"
+    "P{at * 30},doi:p{at * 30 + 10},same\n"
+      + "P{at * 30 + 20},https://doi.org/P{at * 30 + 21},different\n"
   })
 
   marks = "a,b,mark\ngone,P0,same\n{kept.join("")}"
