@@ -36,6 +36,18 @@ id of its own. The file has a row for each mark, oldest first:
     P01,P02,different
     P14,P15,same
 
+An id there names a paper if their ids are the same, once these two things are set aside from each:
+- The case of the letters A to Z.
+- One leading `https://doi.org/` or `doi:`, in any case, if something follows it.
+
+So `10.5555/kelp.01`, `DOI:10.5555/KELP.01` and `https://doi.org/10.5555/Kelp.01` count as one, and
+so do `p01` and `P01`. No other difference is overlooked, so `P1`, `doi.org/P01`,
+`http://doi.org/P01` and `doi:doi:P01` don't name P01. Repeats, clashes and a paper paired with
+itself go by the same comparison. An old row keeps its spelling, and all else has the records' ids.
+
+If the records themselves have two ids that count as one, such as `ab` and `AB`, each paper is named
+only by its exact id. Any other spelling names neither, so check their marks after a new export.
+
 A mark that names an absent id waits in its place, and the list of marks says how many wait. A bad
 row, or a mark that the earlier ones would have refused, stops the start with its line. A change
 that can't be saved is refused. So is any change after another run or an editor has changed the
@@ -114,6 +126,10 @@ These hold for any papers and any marks:
 - With a marks file, no change is accepted unless the call that writes the file has succeeded. The
   marks in force are just those of the rows that the program holds for that file, in their order,
   and a change leaves every other row in its place, including those that wait.
+- Looking up an id sets aside just the case of A to Z and one prefix. It finds the paper that
+  matches if there's just one, and never one that doesn't match. Of several, it finds only the one
+  with that exact id, and a paper's exact id is always found.
+- If no two papers' ids count as one, respelling them doesn't change which paper an id finds.
 - The rows, merge, runner-up and blocked links that the screen is drawn from are always those of the
   current step and the current marks.
 - The link that a mark blocks is the strongest between its two papers' profiles.
@@ -128,7 +144,9 @@ these are only tested:
   that every coauthor who can't be the author is kept. Names that are the same in full get 25 points
   and not 15, but that's only tested too.
 - The text of the marks file and the output, and so that reopening gives the same marks and merges,
-  and that the output has each paper once. Which rows wait or are refused, and at which line.
+  and that the output has each paper once. Which rows wait, repeat or are refused, and where.
+- That a row's mark is on the two papers that its ids find, and so that a respelled export gives the
+  same marks and merges.
 - That a kill, a power cut, a failing disk or a second run loses no accepted mark and leaves no half
   of a marks file. When the output is written, and which names are one file.
 - The order of ties, the chain between two picks, and the step that a mark or a replay goes to.
