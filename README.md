@@ -109,26 +109,29 @@ These hold for any papers and any marks:
   first, and merging goes on until none is left.
 - Marks aside, two papers are linked just when their names don't conflict and they have 40 points by
   the table above, and the link has those points. No such link is missed, and no other is invented.
-- Only a mark links two papers unless they share a surname, and a coauthor or an institution too.
+- Without a mark, two linked papers always share a surname, and also a coauthor or an institution.
 - Names with different suffixes conflict. Otherwise, names with one surname conflict only if two of
   their given names differ, and neither is the other's initial.
 - Two names are the same in full only if they have the same suffix or none, and all the same letters
-  in their given names. Initials alone never count as a full name, if they're set apart.
-- A coauthor earns points only if the name conflicts with that of the paper's own author.
+  in their given names. Initials alone, written as in `J. P. Smith`, never count as a full name.
+- A coauthor earns points only if the name, as it was read, conflicts with that of the paper's own
+  author.
 - The runner-up is the best other merge that was permitted, and there is one whenever there can be.
 - A jump goes to the first step at which the two picked papers share a profile. If there's none, the
   step doesn't change.
 - Marking two papers adds just that mark, or takes just that one away. Undo takes away just the
   latest, and no other command changes the marks.
-- A change is refused only if its save fails, or if it's a new mark with which same-person marks
-  alone would join a pair that's marked as different. Then the notice has that pair. Either way, the
-  marks stay as they were.
-- With a marks file, no change is accepted unless the call that writes the file has succeeded. The
-  marks in force are just those of the rows that the program holds for that file, in their order,
-  and a change leaves every other row in its place, including those that wait.
-- Looking up an id sets aside just the case of A to Z and one prefix. It finds the paper that
-  matches if there's just one, and never one that doesn't match. Of several, it finds only the one
-  with that exact id, and a paper's exact id is always found.
+- A change is refused only if it can't be saved, or if same-person marks alone would then join two
+  papers that are marked as different. In that second case, the notice names those two. A refused
+  change leaves the same marks in force.
+- With a marks file, a change is accepted only once its save has succeeded.
+- The marks in force are just those of the file's rows that don't wait, in their order. A change
+  leaves every other row in its place, including those that wait. This is about the rows that are
+  kept when the file is read. A row that's taken for a repeat isn't, and the next save deletes it.
+- An id in the marks file is compared with the papers' ids without the case of A to Z and one
+  prefix, and nothing else is overlooked. If one paper matches, it's found. If several do, only one
+  with that exact id is found. A paper's exact id always finds it, and no id finds a paper that
+  doesn't match.
 - If no two papers' ids count as one, respelling them doesn't change which paper an id finds.
 - The rows, merge, runner-up and blocked links that the screen is drawn from are always those of the
   current step and the current marks.
@@ -136,8 +139,9 @@ These hold for any papers and any marks:
 - The profiles chosen for the summary are just the final ones that hold a marked paper.
 - The paper chosen for the output's `profile` is the first one in that paper's final profile.
 
-The proofs begin once names have been split, and stop at the values that are drawn or printed. So
-these are only tested:
+The proofs begin once names have been split, and stop at the values that are drawn or printed. A
+misread name can still fuse two people. The coauthor `and Chen, W.`, for one, is read as someone
+other than Wei Chen, and so earns points on Wei Chen's own papers. These are only tested:
 - Reading the file, splitting a name, setting aside its suffix and "et al.", and which names are
   refused. So it's only tested that no suffix or "et al." is taken for a surname.
 - What counts as an initial or a placeholder, which spellings are the same name or institution, and
@@ -157,5 +161,5 @@ these are only tested:
 A plain model, which scores papers by itself and keeps its own list of the curator's marks, is
 compared with the merges, the summary, the output and the screen, on generated records and keys.
 
-It isn't proved that the program never panics. That a step, a row or a marked paper exists is
-checked at run time, and a key that failed such a check would be undone.
+Nothing is proved about speed. Nor is it proved that the program never panics. That a step, a row
+or a marked paper exists is checked at run time, and a key that failed such a check would be undone.
