@@ -290,3 +290,44 @@ test "without the options nothing is written" with scenarios {
     expect main_host().edit_disk(disk => disk.files.keys()) == before
   })
 }
+
+const not_an_output = "isn't empty or an earlier output, so --out won't replace it"
+
+test "an output that names the records or the marks refuses the start" with scenarios {
+  scenarios.run(main.main, autostart: false, () => {
+    marks = "{header}P01,P02,different\n"
+    write_file("r.csv", papers.sample)
+    write_file("m.csv", marks)
+    expect_refusal("--out r.csv", "\"r.csv\" {not_an_output}")
+    expect_refusal("r.csv --out m.csv", "\"m.csv\" {not_an_output}")
+    expect read_file("r.csv") == papers.sample and read_file("m.csv") == marks
+  })
+}
+
+test "the output replaces an empty file or an earlier output" with scenarios {
+  scenarios.run(main.main, autostart: false, () => {
+    write_file("r.csv", papers.sample)
+    expect exit_code_after(start("r.csv --out o.csv"), "q") == 0
+    written = read_file("o.csv") else panic("there's no output")
+    expect written.lines().size == 1 + 16
+    for earlier in ["", written, "\u{feff}{written.replace("\n", "\r\n")}"] {
+      write_file("o.csv", earlier)
+      expect exit_code_after(start("r.csv --out o.csv"), "q") == 0
+      expect read_file("o.csv") == written
+    }
+  })
+}
+
+test "q leaves alone any records that have appeared in the output's place" with scenarios {
+  scenarios.run(main.main, autostart: false, () => {
+    write_file("r.csv", papers.sample)
+    write_file("m.csv", "{header}P01,P02,different\n")
+    run = start("r.csv --marks m.csv --out o.csv")
+    write_file("o.csv", papers.sample)
+    expect exit_code_after(run, "q") == 1 and read_file("o.csv") == papers.sample
+    expect run.terminal_output().contains("Corrected profiles:")
+    expect (run.terminal_output() + run.stderr()).contains(
+      "couldn't write the output: \"o.csv\" {not_an_output}"
+    )
+  })
+}
