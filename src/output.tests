@@ -22,3 +22,50 @@ test "every paper is written once, with its name as written, in the model's last
 
   expect io.read_text("o.csv") == expected
 }
+
+// Saves the sample's output over a file, and expects that to be replaced or else left whole.
+fn expect_save_over(contents: [u8], is_replaced: Bool) {
+  run_as_written()
+  Fs.files["o.csv"] = copy contents
+  records = papers.read(papers.sample)
+  save("o.csv", records, History(Frozen.of(Links.among(records)), [])) catch _ {
+    expect not is_replaced and io.read("o.csv") == contents
+    return
+  }
+
+  expect is_replaced and io.read_text("o.csv").ends_with("\nP16,A. Okafor,P04\n")
+}
+
+// Records may have any other columns, in any order, so they can begin just as an output does.
+const headings: List<Text> = [
+  "id,name,profile",
+  "id,name",
+  "profile",
+  "profiles",
+  "coauthors,institution,year",
+  "a,b,mark",
+  "ID,Name,Profile",
+  " ",
+  "",
+]
+
+test "a file is replaced just if it's empty, or has the output's first line" (
+  choices: List<u8>,
+  rest: List<u8>,
+) {
+  first_line = choices.first_items(3).map(choice => headings[choice % headings.size]).join(",")
+  start = "{each("", "\u{feff}")}{first_line}"
+  expect_save_over(start, is_replaced: first_line is "" | "id,name,profile")
+  expect_save_over(
+    concat([start, each("\n", "\r\n", "\r"), each("", "id,name,profile\n"), rest]),
+    is_replaced: first_line == "id,name,profile",
+  )
+}
+
+test "a file that only begins as an output does is never replaced" (rest: List<u8>) {
+  next = each(",coauthors,institution,year\n", "s\n", " \n", "\0")
+  expect_save_over(
+    concat([each("", "\u{feff}"), "id,name,profile", next, rest]),
+    is_replaced: false,
+  )
+}
