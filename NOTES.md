@@ -28,6 +28,7 @@
 14. The output has every paper exactly once, in the profile that the last step shows.
 15. A new export that only respells my papers' ids, in the case of A to Z or by one leading
     `https://doi.org/` or `doi:`, gives the same merges, with the same marks in force.
+16. The output never replaces a file of records or of marks.
 
 ## Other rules that a user would notice
 - A paper has one author entry, and its coauthors are only evidence.
@@ -50,6 +51,8 @@
   is saved again whole.
 - `--out` is written on `q` alone, with the final profiles. If that fails, the summary is still
   printed, and the exit code is 1. It fails too if two of the files have become one since the start.
+- `--out` takes a file with only a byte order mark for an empty one. It refuses one that it can't
+  read, or that's in UTF-16. A pipe or a terminal is written to without a look.
 - Both files are written with LF line endings, and with quotes only where a cell needs them.
 - Of links with equal scores, the one whose later paper is first in the file goes first, and then
   the one whose earlier paper is.

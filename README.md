@@ -58,6 +58,10 @@ which is the id of the first paper in that paper's final profile. If it can't be
 summary is still printed, and the exit code is 1. Cells are written as they are, so a spreadsheet
 would take an id or a name that begins with `=` for a formula.
 
+An ordinary file is replaced only if it's empty or its first line is `id,name,profile`, with any
+line ending, and with or without a byte order mark. Any other stops the start. If one appears
+later, `q` leaves it alone, and fails like any other write.
+
 ## Records
 A file is UTF-8 CSV with a row for each paper. It needs the columns `name`, `coauthors` (separated
 by semicolons), `institution` and `year`, and may have `id` and `title`. Only the name has to be
@@ -138,6 +142,9 @@ These hold for any papers and any marks:
 - The link that a mark blocks is the strongest between its two papers' profiles.
 - The profiles chosen for the summary are just the final ones that hold a marked paper.
 - The paper chosen for the output's `profile` is the first one in that paper's final profile.
+- The output is written only once the file in its place has passed a check, and nothing else is
+  written but by saving a mark. Which files pass that check is only tested, and a file that
+  appears in the instant between the check and the write is missed.
 
 The proofs begin once names have been split, and stop at the values that are drawn or printed. A
 misread name can still fuse two people. The coauthor `and Chen, W.`, for one, is read as someone

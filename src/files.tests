@@ -213,9 +213,10 @@ test "the output needs no marks or ids, and is replaced whole, but not on Ctrl-C
         Wei Chen,,Alder,2001
         """,
     )
-    write_file("o.csv", papers.sample)
+    earlier = "id,name,profile\n{"P01,Wei Chen,P01\n".repeat(16)}"
+    write_file("o.csv", earlier)
     expect exit_code_after(start("r.csv --out o.csv", "3 papers"), "\x03") == 130
-    expect read_file("o.csv") == papers.sample
+    expect read_file("o.csv") == earlier
     expect exit_code_after(start("r.csv --out o.csv", "3 papers"), "q") == 0
     expect read_file("o.csv")
       == "id,name,profile\n#1,\"Chen, Wei\",#1\n#2,Al Roy,#2\n#3,Wei Chen,#1\n"

@@ -25,6 +25,14 @@ data Options {
 
 Options is cli.Cli { file as "FILE", marks as "--marks FILE", out as "--out FILE" }
 
+// The output is written only after a look at what it would replace, and only the marks are written
+// in any other way.
+claim before io.save_or_print(out, _) {
+  out is some(path) and last output.check_replaceable(path) returned _
+}
+
+claim never uses files except [files.read, io.save_or_print, MarksFile.save_toggled]
+
 // How long the program has to finish after a signal such as SIGTERM.
 const time_to_stop = 5s
 
@@ -88,6 +96,7 @@ fn are_one_file(first: Path, second: Path) -> Bool {
 
 fn open(options: Options) -> App {
   refuse_shared_files(options)
+  if options.out is some(out) { output.check_replaceable(out.path()) }
   records = load(options)
   file = options.marks else return App(records)
   marks = MarksFile.open(file.path(), records) catch BadLine(bad_line) {

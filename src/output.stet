@@ -4,8 +4,11 @@ import io
 import ./history { History, are_together, profile_is_a_member }
 import ./papers { Paper }
 
+const header = "id,name,profile"
+const byte_order_mark = "\u{feff}"
+
 pub fn save(path: Path, papers: [Paper], history: History) {
-  var text = "id,name,profile\n"
+  var text = "{header}\n"
   for at, first in first_papers(history) {
     csv.add_exact_row(
       edit text,
@@ -15,7 +18,31 @@ pub fn save(path: Path, papers: [Paper], history: History) {
     )
   }
 
+  check_replaceable(path)
   io.save_or_print(path, add => add(text))
+}
+
+pub data NotAnOutput { file: Text }
+
+pub NotAnOutput is Shown {
+  fn text(self) -> LogLine {
+    "{@file} isn't empty or an earlier output, so --out won't replace it"
+  }
+}
+
+// Fails if there's an ordinary file here that's neither empty nor an earlier output. A pipe or a
+// terminal has nothing to lose, and isn't opened.
+pub fn check_replaceable(path: Path) {
+  if io.stat(path)?.kind != :file { return }
+
+  // One more byte shows whether the line ends with the header.
+  var start = List<u8>()
+  io.open(path)
+    .read_with(max_bytes: byte_order_mark.size + header.size + 1, chunk => { start.extend(chunk) })
+
+  text = start.strip_prefix(byte_order_mark) else start
+  first_line = text.cut('\n').0.cut('\r').0
+  if not text.is_empty() and first_line != header { fail NotAnOutput { file: path.display() } }
 }
 
 // Returns for each paper the first paper of its final profile.
