@@ -174,3 +174,23 @@ test "an initial may follow a comma, and a placeholder may end in one" {
 test "a fourth given name on one paper keeps two names from being the same" {
   expect score("Ann Bea Cy Roy,,Alder,2000", "Ann Bea Cy Di Roy,,Alder,2000") == 45
 }
+
+test "namesakes aren't linked by their own name as a pasted author list has it" {
+  own = each(
+    "and Chen, W.",
+    "& Wei Chen",
+    "Wei Chen*",
+    "Wei Chen,",
+    "and others",
+    "Wei Chen [et al.]",
+    "Wei Chen (et al.)",
+  )
+  expect score("Wei Chen,\"{own}\",Skerry Lab,1990", "Wei Chen,\"{own}\",Kestrel Tech,1990") is none
+}
+
+test "a name counts as itself after an and, or before a footnote's sign" {
+  expect score("Wei Chen,Al Roy; and Bo Li,Skerry Lab,1990", "Wei Chen,Bo Li†,Kestrel Tech,1990")
+    == 55
+  expect score("Wei Chen*,,Alder,", "Wei Chen,,Alder,") == 45
+  expect score("\"And, Metin\",,Alder,", "Metin And,,Alder,") == 45
+}
