@@ -194,3 +194,43 @@ test "a name counts as itself after an and, or before a footnote's sign" {
   expect score("Wei Chen*,,Alder,", "Wei Chen,,Alder,") == 45
   expect score("\"And, Metin\",,Alder,", "Metin And,,Alder,") == 45
 }
+
+// What an author list may have around a name. The signs may come before an "et al." or after it.
+data Pasting { opening: u8, signs: List<u8>, et_al: u8, last_signs: List<u8> }
+
+fn signs_from(choices: [u8]) -> Text {
+  signs = [",", "*", "†", "‡", " "]
+  choices.first_items(3).map(choice => signs[choice % signs.size]).join("")
+}
+
+fn Pasting.cell(self, name: Str) -> Text {
+  openings = ["", "and ", "And  ", "AND\u{a0}", "& "]
+  closings = et_als + [" (et al.)", " [et al.]", "(Et Al)", ", [ et. al. ].", " (et al.) et al."]
+  closing = signs_from(@signs) + closings[@et_al % closings.size] + signs_from(@last_signs)
+  "\"{openings[@opening % openings.size]}{name}{closing}\""
+}
+
+// Some of these only look as if they begin with an "and", or end in an "et al."
+const people: List<Text> = [
+  "Wei Chen", "Chen, W.", "W. Chen", "Chen", "Wei Chen Jr.", "Wen Chen", "And, Metin", "Metin And",
+  "Andy Chen", "Y. Chen", "Janet Al", "Bo Li (Leo)",
+]
+
+test "what an author list has around a name never changes a score" (
+  a: Pasting,
+  b: Pasting,
+  choices: (u8, u8),
+) {
+  (first, second) = (people[choices.0 % people.size], people[choices.1 % people.size])
+  records = each(("<,,Alder,", ">,,Alder,"), ("Al Roy,<,,", "Al Roy,>,,"), ("<,>,,", "<,>,,"))
+  bare =
+    [records.0, records.1].map(row => row.replace("<", "\"{first}\"").replace(">", "\"{second}\""))
+  pasted =
+    [records.0, records.1].map(row => row.replace("<", a.cell(first)).replace(">", b.cell(second)))
+  expect score(pasted[0], pasted[1]) == score(bare[0], bare[1])
+}
+
+test "neither the author nor a placeholder earns a point, however it's pasted" (pasting: Pasting) {
+  own = pasting.cell(each("Wei Chen", "Chen, W.", "W. Chen", "Chen", "Wei Chen Jr.", "others", "-"))
+  expect score("Wei Chen,{own},Alder,", "Wei Chen,{own},Alder,") == 25 + 20
+}
