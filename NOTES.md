@@ -19,7 +19,7 @@
 6. Sharing a name is never enough to link two papers, and only my own mark links different surnames.
 7. A mark stays in force until I take that very mark away. It only waits while a paper is absent.
 8. Two papers whose names don't conflict are always linked if they have the points.
-9. A coauthor who could be the paper's own author never earns a point.
+9. A coauthor who could be the paper's own author never earns a point, in any script.
 10. No suffix or "et al." ever links two papers with different surnames.
 11. However long the ids are, I can see both ends of the weak link.
 12. Papers that I've marked as the same person always end in one profile.
@@ -57,13 +57,15 @@
 - Of links with equal scores, the one whose later paper is first in the file goes first, and then
   the one whose earlier paper is.
 - A surname is the last word of a name, or all that's before its comma. So write "van der Berg, Jo".
-- A closing "et al." is no part of a name, nor is a comma just before it. Dots part words.
+- Just one leading "and" or "&" is set aside, so `and` alone is a surname. Commas, `*`, `†` and `‡`
+  are set aside before a closing suffix or "et al." too, as in "Wei Chen* et al." The screen and the
+  output have a name as it was written, with all of those. Dots part words.
 - Jr, Sr, II, III or IV is a suffix if the name has two other words, and it's the last word, or the
   last of several before the first comma. The rest is read as usual, without any comma just before
   the suffix, and so may have a suffix too: "Al Roy Jr. III" is a Roy, whose suffix is both of them.
-- Once any suffix and "et al." are set aside, an author or coauthor is a bad record if it has no
-  comma and ends in an initial, or has two commas or more. "Chen J-P" ends in one, and "Kim Min-A"
-  doesn't. The message gives the line, the name and how to write it.
+- Once all of those are set aside, an author or coauthor is a bad record if it has no comma and ends
+  in an initial, or has two commas or more. "Chen J-P" ends in one, and "Kim Min-A" doesn't. The
+  message gives the line, the name and how to write it.
 - Different suffixes conflict. A suffix on only one name conflicts with nothing, but that pair gets
   15 points at most for its names.
 - Names and institutions are compared without case, extra spaces or invisible characters, and all

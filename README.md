@@ -66,7 +66,9 @@ later, `q` leaves it alone, and fails like any other write.
 A file is UTF-8 CSV with a row for each paper. It needs the columns `name`, `coauthors` (separated
 by semicolons), `institution` and `year`, and may have `id` and `title`. Only the name has to be
 filled in. Write it as `Wei Chen`, `W. Chen` or `"Chen, Wei"`. Without a comma the last word is
-the surname. A suffix (Jr, Sr, II, III or IV) and a closing `et al.` are understood.
+the surname. A suffix (Jr, Sr, II, III or IV) and a closing `et al.`, `(et al.)` or `[et al.]` are
+understood. So that an author list can be pasted in, a leading `and` or `&` before a space is set
+aside from any name, in any case, and so are any closing commas, `*`, `†` and `‡`.
 
 A file is refused, with the line to mend, if an author or coauthor is written like `Chen W` or has
 two commas or more, or if an author is a placeholder such as `Anonymous` or `N/A`. A coauthor who
@@ -94,7 +96,10 @@ load in about 3 seconds and take 600 MB. With 10,000 marks on those, a new mark 
 The input can't settle these, so they get no warning:
 - `JP Smith` is a full name, which conflicts with John Paul Smith. Write `J. P. Smith`.
 - `Chen WM` has the surname WM. Write `"Chen, W. M."`.
-- The coauthors `"Al Roy, Bo Li"` are one person. Put a semicolon between them.
+- `Wei Chen1` has the surname Chen1, `"Chen*, Wei"` has Chen*, and `Chen Wei` has Wei. So none of
+  them is taken for Wei Chen, and each earns points as that author's coauthor.
+- The coauthors `"Al Roy, Bo Li"` are one person, as are `Al Roy and Bo Li`. Put a semicolon between
+  them.
 - A surname of several words needs its comma, among coauthors too. `Jo van der Berg` has the surname
   Berg, so it isn't taken for `"van der Berg, Jo"`, and earns points as that author's coauthor.
 - `Smith Jr.`, `John Smith PhD` and `John Smith (Jr)` have their last word as the surname.
@@ -147,10 +152,9 @@ These hold for any papers and any marks:
   appears in the instant between the check and the write is missed.
 
 The proofs begin once names have been split, and stop at the values that are drawn or printed. A
-misread name can still fuse two people. The coauthor `and Chen, W.`, for one, is read as someone
-other than Wei Chen, and so earns points on Wei Chen's own papers. These are only tested:
-- Reading the file, splitting a name, setting aside its suffix and "et al.", and which names are
-  refused. So it's only tested that no suffix or "et al." is taken for a surname.
+misread name can still fuse two people, as those under Limits can. These are only tested:
+- Reading the file, splitting a name, setting aside its "and", closing signs, suffix and "et al.",
+  and which names are refused. So it's only tested that none of those is taken for part of a name.
 - What counts as an initial or a placeholder, which spellings are the same name or institution, and
   that every coauthor who can't be the author is kept. Names that are the same in full get 25 points
   and not 15, but that's only tested too.

@@ -1,4 +1,5 @@
-// What may close a name without being its surname or a given name: a suffix, and "et al."
+// What a name may have at its ends that's neither its surname nor a given name: an author list's
+// "and", commas and footnote signs, a suffix, and "et al."
 import unicode
 import ./spelling { is_word_break, words_of }
 
@@ -7,9 +8,10 @@ const suffixes: List<Text> = ["jr", "sr", "ii", "iii", "iv"]
 // Returns a folded name without its endings, and its suffix. What's left after one ending is read
 // in the same way, so that the Jr of "Al Roy Jr. III" is no surname either.
 pub fn set_aside(folded: Str) -> (Text, Text?) {
-  var name = "{folded}", found = List<Text>()
+  var name = "{without_and(folded)}", found = List<Text>()
   loop {
-    if without_et_al(name) is some(rest) {
+    name.truncate(unicode.split_suffix_where(name, char => is_closing_sign(char)).0.size)
+    if (without_et_al(name) else without_bracketed_et_al(name)) is some(rest) {
       name = rest
     } else if cut_suffix(name) is some((rest, suffix)) {
       found.push_unique(suffix)
@@ -18,6 +20,25 @@ pub fn set_aside(folded: Str) -> (Text, Text?) {
       return (name, if found.is_empty() { none } else { found.sorted().join(" ") })
     }
   }
+}
+
+// It needs its space, since And is also a surname, as in "And, Metin".
+fn without_and(name: Str) -> Str {
+  (first, rest) = unicode.split_prefix_where(name, char => not char.is_space())
+  if first is "and" | "&" and not rest.is_empty() { unicode.trim(rest) } else { name }
+}
+
+fn is_closing_sign(char: Char) -> Bool { char is ',' | '*' | '†' | '‡' or char.is_space() }
+
+fn without_bracketed_et_al(name: Str) -> Text? {
+  (trimmed, _) = unicode.split_suffix_where(name, char => is_word_break(char))
+  (rest, inside) = if trimmed.strip_suffix(")") is some(open) {
+    open.cut_last('(')
+  } else {
+    (try trimmed.strip_suffix("]")).cut_last('[')
+  }
+
+  if without_et_al(try inside) == "" { without_closing_comma(rest) } else { none }
 }
 
 fn without_et_al(name: Str) -> Text? {
