@@ -332,3 +332,17 @@ test "q leaves alone any records that have appeared in the output's place" with 
     )
   })
 }
+
+test "with a marks file, records are refused if two of their ids count as one" with scenarios {
+  scenarios.run(main.main, autostart: false, () => {
+    for id in ["p01", "doi:P01"] {
+      write_file("r.csv", papers.sample.replace("P02", id))
+      write_file("m.csv", "{header}P01,P14,different\n")
+      message = "\"r.csv\": line 3: --marks can't tell the id {id} from an earlier paper's P01"
+      expect_refusal("r.csv --marks m.csv", message)
+      expect_refusal("r.csv --marks new.csv", message)
+      expect read_file("m.csv") == "{header}P01,P14,different\n" and read_file("new.csv") is none
+      press(start("r.csv", "Step  0 of 12"), "", "16 papers in 16 profiles")
+    }
+  })
+}
