@@ -2,7 +2,7 @@
 import ./papers { Paper }
 
 // Sets aside the case of A to Z, and one leading prefix if anything follows it.
-fn key(id: Str) -> Text {
+pub fn key(id: Str) -> Text {
   spec folded = id.lower_ascii()
   claim if has_prefix(folded, "https://doi.org/") {
     folded == "https://doi.org/" + result

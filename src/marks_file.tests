@@ -136,6 +136,51 @@ test "however the ids are spelled, the same marks are in force, wait or are refu
   expect opened(text, records).entries.map(entry => entry.mark) == expected
 }
 
+// Reads the papers that are present as a run with --marks does.
+fn export_of(database: [Spelling], is_present: [Bool]) -> List<Paper> {
+  var records = "id,name,coauthors,institution,year\n"
+  for at, id in database {
+    if is_present[at] { records.add("{id.text()},Roy,,,\n") }
+  }
+
+  papers.read(records, needs_ids: true)
+}
+
+// One run, which opens some of the papers, and marks or unmarks two of those.
+data Visit { is_present: [Bool; 4], a: u8, b: u8 }
+
+test "a saved mark goes only when it's taken away, whichever papers each export lacks" (
+  database: [Spelling; 4],
+  visits: List<Visit>,
+) {
+  run_as_written()
+  whole = export_of(database, [true; 4]) catch _ {
+    expect Set.of(database.map(spelling => spelling.id)).size < 4
+    return
+  }
+
+  // The first run marks every pair, so that there's a mark to lose on each paper.
+  var file = MarksFile.open("m.csv", whole), expected = List<Mark>()
+  for b in 0..4 {
+    for a in 0..b { expected.push(Mark { a, b, verdict: :different }) }
+  }
+
+  for mark in expected { file = file.save_toggled(mark, whole) }
+  for visit in visits.first_items(4) {
+    present = List.filled_by(4, at => at).filter(at => visit.is_present[at])
+    if present.size < 2 { continue }
+    (x, y) = (visit.a % present.size, visit.b % present.size)
+    if x == y { continue }
+    export = export_of(database, visit.is_present)
+    mark = Mark { a: min(x, y), b: max(x, y), verdict: :different }
+    _ = MarksFile.open("m.csv", export).save_toggled(mark, export)
+
+    meant = Mark { a: present[mark.a], b: present[mark.b], verdict: :different }
+    if expected.find(meant) is some(at) { _ = expected.remove(at) } else { expected.push(meant) }
+    expect MarksFile.open("m.csv", whole).marks() == expected
+  }
+}
+
 const wei_and_wen = Mark { a: 0, b: 1, verdict: :different }
 const moved = Mark { a: 13, b: 14, verdict: :same }
 

@@ -1,6 +1,7 @@
 // Paper records, and the CSV that they're read from.
 import csv
 import unicode
+import ./ids
 import ./names { Flaw, Name }
 import ./spelling
 
@@ -63,17 +64,24 @@ pub const sample: Str = embed "sample.csv"
 const required_columns = ["name", "coauthors", "institution", "year"]
 
 pub fn read(text: Str, needs_ids: Bool = false) -> List<Paper> {
+  // A marks file can tell every two papers apart, whichever of them a later export lacks.
+  claim if succeeds and needs_ids {
+    every b, later in result {
+      every a in 0..b { ids.key(result[a].id) != ids.key(later.id) }
+    }
+  }
+
   var reader = csv.named_reader(text, ',')
   reader.rename_columns(column => column.trim().lower_ascii())
   for column in required_columns {
     if not reader.names.has(column) { fail Problem.missing_column(column) }
   }
 
-  var papers = List<Paper>(), ids = Set<Text>()
+  var papers = List<Paper>(), seen = Set<Text>()
   while reader.next() {
     if needs_ids and cell(reader, "id").is_empty() { fail Problem.no_id(reader.line) }
     paper = read_row(reader, default_id: "#{papers.size + 1}")
-    if not ids.add(paper.id) { fail Problem.repeated_id(reader.line, paper.id) }
+    if not seen.add(paper.id) { fail Problem.repeated_id(reader.line, paper.id) }
     papers.push(paper)
   }
 
