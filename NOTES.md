@@ -1,13 +1,10 @@
 # Notes
 
 ## Open questions about the spec
-- What if one file of records has two ids that count as one, such as `ab` and `AB`? They stay two
-  papers, and each is named only by its exact id, since otherwise a mark on them wouldn't be read
-  back (rule 13). Any other spelling names neither, so its mark waits, as it did before. Rule 15
-  can't hold for these, since their spelling is all that tells them apart. And with an export that
-  lacks one of them, the row `ab,AB` is paired with itself, and `ab,X` and `AB,X` are one mark.
-- Is `doi:doi:P01` the same as `doi:P01`? It's taken not to be, since one prefix is set aside from
-  each id that has one. Otherwise `doi:P01` would be the same as two ids that differ.
+- Should a save keep a row that only respells an earlier one? It doesn't, since the two are one
+  mark. But a marks file from when ids such as `P01` and `p01` were still accepted may have a row for
+  each of the two papers. Their records are now refused, and an export that lacks one of them still
+  drops the second row, against rule 7. So rename one such paper in the records and in its rows.
 
 ## Rules that must always hold
 1. Each paper's author entry is in exactly one profile at every step.
@@ -17,7 +14,8 @@
 4. The runner-up is the best other merge that was permitted at that step.
 5. A jump lands on the very merge that joined my two papers.
 6. Sharing a name is never enough to link two papers, and only my own mark links different surnames.
-7. A mark stays in force until I take that very mark away. It only waits while a paper is absent.
+7. A mark stays in force until I take that very mark away. It only waits while a paper is absent, and
+   a saved one stays in its file, whichever papers an export lacks.
 8. Two papers whose names don't conflict are always linked if they have the points.
 9. A coauthor who could be the paper's own author never earns a point, in any script.
 10. No suffix or "et al." ever links two papers with different surnames.
@@ -39,6 +37,7 @@
   So neither key turns a mark into the other kind. `u` never takes away a mark that waits.
 - Nothing is written without `--marks` or `--out`. No two of those and the records may be one file.
 - With `--marks`, every paper needs an id of its own, and a change that can't be saved is refused.
+- `doi:doi:P01` isn't `doi:P01`, since just one prefix is set aside from each id.
 - A mark waits, in its place in the file, while one of its ids names no paper. It can't clash with
   another mark until it's in force, but it's a bad row if its two ids count as one.
 - In a marks file, case counts in the header and in `same` and `different`. Blank lines and spaces

@@ -45,8 +45,8 @@ so do `p01` and `P01`. No other difference is overlooked, so `P1`, `doi.org/P01`
 `http://doi.org/P01` and `doi:doi:P01` don't name P01. Repeats, clashes and a paper paired with
 itself go by the same comparison. An old row keeps its spelling, and all else has the records' ids.
 
-If the records themselves have two ids that count as one, such as `ab` and `AB`, each paper is named
-only by its exact id. Any other spelling names neither, so check their marks after a new export.
+With `--marks`, records in which two ids count as one, such as `ab` and `AB`, are refused, with the
+later line and both ids. Without it they're two papers.
 
 A mark that names an absent id waits in its place, and the list of marks says how many wait. A bad
 row, or a mark that the earlier ones would have refused, stops the start with its line. A change
@@ -137,11 +137,10 @@ These hold for any papers and any marks:
 - The marks in force are just those of the file's rows that don't wait, in their order. A change
   leaves every other row in its place, including those that wait. This is about the rows that are
   kept when the file is read. A row that's taken for a repeat isn't, and the next save deletes it.
+- A marks file is never opened for records in which two ids count as one.
 - An id in the marks file is compared with the papers' ids without the case of A to Z and one
-  prefix, and nothing else is overlooked. If one paper matches, it's found. If several do, only one
-  with that exact id is found. A paper's exact id always finds it, and no id finds a paper that
-  doesn't match.
-- If no two papers' ids count as one, respelling them doesn't change which paper an id finds.
+  prefix, and nothing else is overlooked. The paper that matches is found, and no other ever is.
+- Respelling the papers' ids doesn't change which paper an id finds.
 - The rows, merge, runner-up and blocked links that the screen is drawn from are always those of the
   current step and the current marks.
 - The link that a mark blocks is the strongest between its two papers' profiles.
@@ -161,7 +160,7 @@ misread name can still fuse two people, as those under Limits can. These are onl
 - The text of the marks file and the output, and so that reopening gives the same marks and merges,
   and that the output has each paper once. Which rows wait, repeat or are refused, and where.
 - That a row's mark is on the two papers that its ids find, and so that a respelled export gives the
-  same marks and merges.
+  same marks and merges, and that one which lacks some papers loses no mark.
 - That a kill, a power cut, a failing disk or a second run loses no accepted mark and leaves no half
   of a marks file. When the output is written, and which names are one file.
 - The order of ties, the chain between two picks, and the step that a mark or a replay goes to.

@@ -21,83 +21,55 @@ spec fn has_prefix(id: [u8], prefix: [u8]) -> Bool {
   id.size > prefix.size and id[..prefix.size] == prefix
 }
 
-// Two ids count as one just if these are equal.
-pub type Named =
-  | paper(Size)
-  | absent(key: Text)
-  | unclear(id: Text)  // Several papers have its key, and none has just this spelling.
-
-pub type Index {
-  by_key: Map<Text, Size?>,  // none if several papers have the key
-  by_id: Map<Text, Size>,    // only the papers that share a key
+// No two of the papers' ids count as one.
+pub spec fn are_distinct(papers: [Paper]) -> Bool {
+  every b, later in papers {
+    every a in 0..b { key(papers[a].id) != key(later.id) }
+  }
 }
+
+// Two ids count as one just if these are equal.
+pub type Named = paper(Size) | absent(key: Text)
+
+pub type Index { by_key: Map<Text, Size> }
 
 pub fn Index.new(papers: [Paper]) -> Index {
-  claim indexes(papers, papers.size, result.by_key, result.by_id)
+  proved require are_distinct(papers)
+  claim indexes(papers, papers.size, result.by_key)
 
-  var by_key = Map<Text, Size?>(), by_id = Map<Text, Size>()
+  var by_key = Map<Text, Size>()
   for at, paper in papers {
-    invariant indexes(papers, at, by_key, by_id)
+    invariant indexes(papers, at, by_key)
 
-    edit holder = by_key.get_or_insert(key(paper.id), at)
-    if holder == at { continue }
-    if holder is some(first) { by_id[papers[first].id] = first }
-    by_id[paper.id] = at
-    holder = none
+    by_key[key(paper.id)] = at
   }
 
-  Index { by_key, by_id }
+  Index { by_key }
 }
 
-// The maps are right for the first `count` papers.
-spec fn indexes(
-  papers: [Paper],
-  count: Int,
-  by_key: Map<Text, Size?>,
-  by_id: Map<Text, Size>,
-) -> Bool {
+// The map is right for the first `count` papers.
+spec fn indexes(papers: [Paper], count: Int, by_key: Map<Text, Size>) -> Bool {
   count <= papers.size
     and (every at in 0..count {
-      by_key.get(key(papers[at].id)) is some(holder)
-        and if holder is some(only) { only == at } else { by_id.has(papers[at].id) }
+      by_key.get(key(papers[at].id)) is some(found) and found == at
     })
-    and (every wanted, holder in by_key {
-      if holder is some(at) {
-        at < count and key(papers[at].id) == wanted
-      } else {
-        any b in 0..count {
-          key(papers[b].id) == wanted and any a in 0..b { key(papers[a].id) == wanted }
-        }
-      }
-    })
-    and every id, at in by_id { at < count and papers[at].id == id }
+    and every wanted, at in by_key { at < count and key(papers[at].id) == wanted }
 }
 
-// Papers that share a key are told apart by their exact ids, so that no mark moves between them.
 pub fn Index.find(self, id: Str) -> Named {
   wanted = key(id)
-  holder = @by_key.get(wanted) else return :absent(wanted)
-  at = holder else @by_id.get(id) else return :unclear(id)
-  :paper(at)
+  if @by_key.get(wanted) is some(at) { :paper(at) } else { :absent(wanted) }
 }
 
-// An id names a paper whenever it can only mean that one, and never names a paper with another key.
+// An id names the paper that has its key, and never another.
 pub proof fn names_its_paper(papers: [Paper], id: Str) {
+  require are_distinct(papers)
   claim if Index(papers).find(id) is :paper(at) {
     at < papers.size and key(papers[at].id) == key(id)
   }
 
   claim every at, paper in papers {
-    if key(paper.id) == key(id) and has_own_key(papers, at) { Index(papers).find(id) == :paper(at) }
-  }
-
-  // Of papers that share a key, none is ever taken for another.
-  claim every at, paper in papers {
-    if key(paper.id) == key(id)
-        and not has_own_key(papers, at)
-        and Index(papers).find(id) is :paper(found) {
-      papers[found].id == id
-    }
+    if key(paper.id) == key(id) { Index(papers).find(id) == :paper(at) }
   }
 
   // The id that a new row is saved with is always read back.
@@ -106,17 +78,9 @@ pub proof fn names_its_paper(papers: [Paper], id: Str) {
   }
 }
 
-spec fn has_own_key(papers: [Paper], at: Int) -> Bool {
-  0 <= at < papers.size
-    and every other, paper in papers { other == at or key(paper.id) != key(papers[at].id) }
-}
-
 // An export that only respells the ids changes nothing that an id names.
 pub proof fn respelling_is_ignored(before: [Paper], after: [Paper], id: Str) {
-  require before.size == after.size
-  require every at, paper in before {
-    has_own_key(before, at) and key(after[at].id) == key(paper.id)
-  }
-
+  require before.size == after.size and are_distinct(before)
+  require every at, paper in before { key(after[at].id) == key(paper.id) }
   claim Index(after).find(id) == Index(before).find(id)
 }

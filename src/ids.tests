@@ -1,6 +1,6 @@
 fn index_of(ids: [Str]) -> Index {
   rows = ids.map(id => "{id},Roy,,,\n").join("")
-  Index(papers.read("id,name,coauthors,institution,year\n{rows}"))
+  Index(papers.read("id,name,coauthors,institution,year\n{rows}", needs_ids: true))
 }
 
 fn names(id: Str, papers_id: Str) -> Bool { index_of([papers_id]).find(id) == :paper(0) }
@@ -46,10 +46,15 @@ test "a prefix with nothing after it is the id itself" {
   expect names("{each(prefixes)}HTTPS://doi.org/", "https://doi.org/")
 }
 
-test "papers whose ids count as one are named only by their exact ids" {
-  ids: List<Str> = ["ab", "x", "AB", "doi:ab"]
-  index = index_of(ids)
-  for at, id in ids { expect index.find(id) == :paper(at) }
-  expect index.find("Ab") == :unclear("Ab")
+test "each id names its own paper, and one that names none is known by its key" {
+  index = index_of(["ab", "x", "doi:doi:ab"])
+  expect index.find("doi:AB") == :paper(0) and index.find("DOI:doi:ab") == :paper(2)
   expect index.find("X") == :paper(1) and index.find("doi:Y") == :absent("y")
+}
+
+test "two ids that count as one are refused just where marks are kept" {
+  (first, second) = ("{each(prefixes)}ab", "{each(prefixes)}AB")
+  records = "id,name,coauthors,institution,year\n{first},Roy,,,\nx,Roy,,,\n{second},Roy,,,\n"
+  expect papers.read(records, needs_ids: true) fails papers.Problem.respelled_id(4, second, first)
+  expect papers.read(records).map(paper => paper.id) == [first, "x", second]
 }

@@ -63,12 +63,13 @@ Refusal is Shown {
 }
 
 fn load(options: Options) -> List<Paper> {
-  file = options.file else return papers.read(papers.sample)
-  papers.read(
-    io.read_text(file.path()),
-    needs_ids: options.marks is not none,
-  ) catch papers.Problem(problem) {
-    if problem is :no_id(_) { fail Refusal.bad_records(file.text(), problem) }
+  needs_ids = options.marks is not none
+  file = options.file else return papers.read(papers.sample, needs_ids)
+  papers.read(io.read_text(file.path()), needs_ids) catch papers.Problem(problem) {
+    if problem is :no_id(_) | :respelled_id(_, _, _) {
+      fail Refusal.bad_records(file.text(), problem)
+    }
+
     fail problem
   }
 }

@@ -51,6 +51,8 @@ const header = "a,b,mark\n"
 
 // A missing file has no marks. This writes nothing.
 pub fn MarksFile.open(path: Path, papers: [Paper]) -> MarksFile {
+  proved require ids.are_distinct(papers)
+
   contents = io.read(path) catch io.Error { reason: :missing, .. } { copy header.bytes }
   entries = parse(contents, papers) catch csv.ParseError { line, kind } {
     fail BadLine { line, flaw: :not_csv(kind) }
@@ -129,6 +131,7 @@ fn put_back(path: Path, before: [u8], after: [u8]) {
 }
 
 fn parse(contents: [u8], papers: [Paper]) -> List<Entry> {
+  proved require ids.are_distinct(papers)
   claim if succeeds {
     every mark in in_force(result) { in_force(result).count_of(mark) == 1 }
   }

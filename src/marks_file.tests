@@ -206,26 +206,6 @@ test "an id that's absent isn't taken for a paper whose id is what follows its p
   expect opened("{header}doi:doi:p01,doi:p01,same\n", records).waiting_count() == 1
 }
 
-test "marks on papers whose ids count as one are read back, and never move or get lost" {
-  records = papers.sample.replace("P02", each("p01", "doi:P01"))
-  marks = [
-    wei_and_wen,
-    Mark { a: 0, b: 2, verdict: :different },
-    Mark { a: 1, b: 2, verdict: :different },
-  ]
-  var file = opened(header, records)
-  for mark in marks { file = file.save_toggled(mark, papers.read(records)) }
-  saved = io.read_text("m.csv")
-  expect opened(saved, records).marks() == marks
-
-  // In this export nothing says which paper is which.
-  unclear = papers.sample.replace("P01", "DOI:p01").replace("P02", "DOI:P01")
-  waiting = opened(saved, unclear)
-  expect waiting.marks().is_empty() and waiting.waiting_count() == 3
-  _ = waiting.save_toggled(moved, papers.read(unclear))
-  expect io.read_text("m.csv") == "{saved}P14,P15,same\n"
-}
-
 test "a mark is read back whatever its papers' ids are" (first: Text, second: Text) {
   odd = each("", ",", "\"", "\r\n", "\u{feff}", "=", "'", "#")
   var text = "id,name,coauthors,institution,year\n"

@@ -44,6 +44,7 @@ pub type Problem =
   | bad_year(line: Size, Text)
   | no_id(line: Size)
   | repeated_id(line: Size, Text)
+  | respelled_id(line: Size, Text, earlier: Text)
 
 pub Problem is Shown {
   fn text(self) -> LogLine {
@@ -54,6 +55,8 @@ pub Problem is Shown {
       :bad_year(line, year) => "line {line}: the year {year} isn't a number from 0 to 9999"
       :no_id(line) => "line {line}: --marks needs an id for every paper, since row numbers shift"
       :repeated_id(line, id) => "line {line}: an earlier paper also has the id {id}"
+      :respelled_id(line, id, earlier) =>
+        "line {line}: --marks can't tell the id {id} from an earlier paper's {earlier}"
     }
   }
 }
@@ -65,11 +68,7 @@ const required_columns = ["name", "coauthors", "institution", "year"]
 
 pub fn read(text: Str, needs_ids: Bool = false) -> List<Paper> {
   // A marks file can tell every two papers apart, whichever of them a later export lacks.
-  claim if succeeds and needs_ids {
-    every b, later in result {
-      every a in 0..b { ids.key(result[a].id) != ids.key(later.id) }
-    }
-  }
+  claim if succeeds and needs_ids { ids.are_distinct(result) }
 
   var reader = csv.named_reader(text, ',')
   reader.rename_columns(column => column.trim().lower_ascii())
@@ -77,11 +76,21 @@ pub fn read(text: Str, needs_ids: Bool = false) -> List<Paper> {
     if not reader.names.has(column) { fail Problem.missing_column(column) }
   }
 
-  var papers = List<Paper>(), seen = Set<Text>()
+  var papers = List<Paper>(), seen = Map<Text, Text>()
   while reader.next() {
+    invariant if needs_ids {
+      ids.are_distinct(papers) and every earlier in papers { seen.has(ids.key(earlier.id)) }
+    }
+
     if needs_ids and cell(reader, "id").is_empty() { fail Problem.no_id(reader.line) }
     paper = read_row(reader, default_id: "#{papers.size + 1}")
-    if not seen.add(paper.id) { fail Problem.repeated_id(reader.line, paper.id) }
+    key = if needs_ids { ids.key(paper.id) } else { paper.id }
+    if seen.get(key) is some(earlier) {
+      if earlier == paper.id { fail Problem.repeated_id(reader.line, paper.id) }
+      fail Problem.respelled_id(reader.line, paper.id, earlier)
+    }
+
+    seen[key] = paper.id
     papers.push(paper)
   }
 
