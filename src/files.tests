@@ -346,3 +346,23 @@ test "with a marks file, records are refused if two of their ids count as one" w
     }
   })
 }
+
+test "d, m and u only stop a replay, and work again once it has stopped" with scenarios {
+  scenarios.run(main.main, autostart: false, () => {
+    marks = "{header}P01,P02,different\nP14,P15,same\n"
+    write_file("m.csv", marks)
+    run = start("--marks m.csv")
+    run.type_text(pick("P01", "P02"))
+    for key in ["u", "d", "m"] {
+      press(run, "r", "Replaying. Any key stops it.")
+      press(run, "", "Step  2 of 12")
+      run.type_text(key)
+      scenarios.wait(10s)
+      expect read_file("m.csv") == marks and shown(run).contains(" 2 marks ─")
+      expect shown(run).contains("Step  2 of 12") and shown(run).lines()[22].is_blank()
+    }
+
+    press(run, "us", "Step  0 of 11")
+    expect read_file("m.csv") == "{header}P01,P02,different\n"
+  })
+}
