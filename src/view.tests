@@ -214,6 +214,30 @@ test "a key stops a replay" {
   expect screen.wait(5).contains("Step  2 of 12")
 }
 
+// Every key is tried, so that a command that's added later is too.
+test "whatever key stops a replay, the marks stay as they are" {
+  var screen = Screen()
+  _ = screen.press(mark("P01", "P02") + "/P14\r /P15\r m")
+  key = "{Char(u8(each(0..128)))}"
+
+  // The picks have one kind of mark, or the other, or none, and either list has the focus.
+  before = each("", "/P01\r /P02\r ", "/P04\r /P09\r \t")
+  expect screen.press("{before}r").contains("Any key stops it.")
+  _ = screen.press(key)
+  expect screen.app.history.marks.map(made => (made.a, made.b)) == [(0, 1), (13, 14)]
+
+  expect screen.app.is_replaying == (key == "r")
+}
+
+test "a key that only stops a replay leaves the screen as any other does" {
+  before = mark("P01", "P02") + "r"
+  expect screen_after(before + each("d", "m", "u")) == screen_after(before + "x")
+}
+
+test "any other key does its own work too, once it has stopped a replay" {
+  expect screen_after("re").contains("Step 12 of 12") and screen_after("r?").contains("Esc closes")
+}
+
 test "a replay ends within twenty beats, however many merges there are" {
   count = each(1, 2, 21, 22, 70)
   var screen = Screen("name,coauthors,institution,year\n" + "Al Roy,Bo Li,,\n".repeat(count))
