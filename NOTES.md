@@ -93,6 +93,6 @@
 - Adding or removing a mark takes effect at once, and goes to the step before the first merge that
   it changes.
 - A replay takes about seven seconds at most, so it shows a long history several merges at a time.
-  Any key stops it.
+  Any key stops it. `d`, `m` and `u` then do nothing more, and any other key does its own work too.
 - The summary on leaving lists only the profiles that hold a marked paper, and is left out if there
   are no marks.

@@ -24,7 +24,8 @@ P15, and press `m`. Such marks merge first, oldest first, whatever the names, an
 as `═══`. The same key takes a mark away, and `u` takes away the latest. An `m` or `d` is refused if
 same-person marks alone would then join two papers that are marked as different.
 
-← and → step through the merges, `/` finds a paper, and `?` lists every key.
+← and → step through the merges, `/` finds a paper, and `?` lists every key. Any key stops a
+replay, and `d`, `m` and `u` then change no mark.
 
 ## Keeping the corrections
 Nothing is written without these options. No two of their files and the records may be one file.
@@ -165,8 +166,9 @@ misread name can still fuse two people, as those under Limits can. These are onl
   of a marks file. When the output is written, and which names are one file.
 - The order of ties, the chain between two picks, and the step that a mark or a replay goes to.
 - That a profile is never split over two brackets, and the colors of a merge's two sides.
-- Which command each key runs, which papers are picked, finding a paper, and all the text of the
-  screen and the summary, including that a long id keeps its end.
+- Which command each key runs, and that none changes a mark during a replay. Which papers are
+  picked, finding a paper, and all the text of the screen and the summary, including that a long id
+  keeps its end.
 
 A plain model, which scores papers by itself and keeps its own list of the curator's marks, is
 compared with the merges, the summary, the output and the screen, on generated records and keys.

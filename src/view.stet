@@ -44,9 +44,11 @@ pub fn show(edit app: App) {
 }
 
 fn handle_keys(edit app: App) {
-  ui.intercept_keys(_ => {
+  // A key that changes the marks only stops a replay. Any other goes on to its own handler.
+  ui.intercept_keys(event => {
+    is_taken = app.is_replaying and event is :key(:char('d' | 'm' | 'u'), _)
     app.interrupt()
-    false  // The key goes on to its own handler.
+    is_taken
   })
 
   if ui.is_pressed(:right) { app.step_forward() }

@@ -214,18 +214,29 @@ test "a key stops a replay" {
   expect screen.wait(5).contains("Step  2 of 12")
 }
 
+// Picks two papers without drawing anything, which is much quicker than typing.
+fn pick_directly(edit screen: Screen, pair: (Size, Size)) {
+  for paper in [pair.0, pair.1] {
+    screen.app.select_row(screen.app.scene.row_of(paper))
+    screen.app.toggle_pick()
+  }
+}
+
 // Every key is tried, so that a command that's added later is too.
 test "whatever key stops a replay, the marks stay as they are" {
   var screen = Screen()
-  _ = screen.press(mark("P01", "P02") + "/P14\r /P15\r m")
+  pick_directly(edit screen, (0, 1))
+  screen.app.toggle_mark(:different)
+  pick_directly(edit screen, (13, 14))
+  screen.app.toggle_mark(:same)
   key = "{Char(u8(each(0..128)))}"
 
   // The picks have one kind of mark, or the other, or none, and either list has the focus.
-  before = each("", "/P01\r /P02\r ", "/P04\r /P09\r \t")
-  expect screen.press("{before}r").contains("Any key stops it.")
+  picks: (Size, Size) = each((13, 14), (0, 1), (3, 8))
+  if picks.0 != 13 { pick_directly(edit screen, picks) }
+  expect screen.press(if picks.0 == 3 { "\tr" } else { "r" }).contains("Any key stops it.")
   _ = screen.press(key)
   expect screen.app.history.marks.map(made => (made.a, made.b)) == [(0, 1), (13, 14)]
-
   expect screen.app.is_replaying == (key == "r")
 }
 
