@@ -234,3 +234,15 @@ test "neither the author nor a placeholder earns a point, however it's pasted" (
   own = pasting.cell(each("Wei Chen", "Chen, W.", "W. Chen", "Chen", "Wei Chen Jr.", "others", "-"))
   expect score("Wei Chen,{own},Alder,", "Wei Chen,{own},Alder,") == 25 + 20
 }
+
+test "an initial in a script without capitals is linked to its name" {
+  (full, initial) = each(("रमेश शर्मा", "र. शर्मा"), ("สมชาย ใจดี", "ส. ใจดี"), ("דוד כהן", "ד. כהן"))
+  expect score("{full},Al Roy,Alder,2010", "{initial},Al Roy,Alder,2010") == 65
+  expect score("{full},{initial},Skerry Lab,1990", "{full},{initial},Kestrel Tech,1990") is none
+  expect score("{initial},,Alder,", "{initial},,Alder,") is none
+}
+
+test "without a dot, a letter that has no capital is a whole name" {
+  expect score("\"陈, 伟\",,Alder,", "\"陈, 伟\",,Alder,") == 45
+  expect score("\"陈, 伟\",Al Roy,Alder,", "\"陈, 伟明\",Al Roy,Alder,") is none
+}
