@@ -73,6 +73,8 @@
   They're compared one at a time, and a hyphen parts them. Wei-Ming Chen and Weiming Chen are the
   same name, but Wei-Ming J. Chen and Weiming Chen conflict. A chain can still bridge a conflict, as
   W. does Wei and Wen.
+- A lone letter may have accents, as `ज़.` has, but not a vowel sign. A letter that has a capital is an
+  initial even without its dot.
 - An initial is never part of the name beside it, so Paul A. Smith isn't Paula Smith. A letter that's
   joined by a hyphen is, so Min-A Kim is Mina Kim.
 - Coauthors match only by their whole names, suffix included, so A. Roy isn't Al Roy, though

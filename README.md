@@ -71,6 +71,9 @@ the surname. A suffix (Jr, Sr, II, III or IV) and a closing `et al.`, `(et al.)`
 understood. So that an author list can be pasted in, a leading `and` or `&` before a space is set
 aside from any name, in any case, and so are any closing commas, `*`, `†` and `‡`.
 
+In any script, a lone letter with a dot after it is an initial, as in `र. शर्मा`. Without the dot, a
+letter that has no capital is a whole name, as in `"陈, 伟"`.
+
 A file is refused, with the line to mend, if an author or coauthor is written like `Chen W` or has
 two commas or more, or if an author is a placeholder such as `Anonymous` or `N/A`. A coauthor who
 could be the paper's own author is ignored.
@@ -96,6 +99,9 @@ load in about 3 seconds and take 600 MB. With 10,000 marks on those, a new mark 
 ## Limits
 The input can't settle these, so they get no warning:
 - `JP Smith` is a full name, which conflicts with John Paul Smith. Write `J. P. Smith`.
+- So is a longer short form, such as `Yu.` or `रा.`, which conflicts with Yuri or राम. Write `Y.` or `र.`.
+- An initial is the first letter as it's written, so `ส.` conflicts with the Thai name `เสรี`, whose
+  vowel comes first.
 - `Chen WM` has the surname WM. Write `"Chen, W. M."`.
 - `Wei Chen1` has the surname Chen1, `"Chen*, Wei"` has Chen*, and `Chen Wei` has Wei. So none of
   them is taken for Wei Chen, and each earns points as that author's coauthor.

@@ -67,6 +67,8 @@ fn cut_last_word(text: Str) -> (Str, Str) {
   unicode.split_suffix_where(trimmed, char => not is_word_break(char))
 }
 
+// The last word keeps its dot.
 fn without_closing_comma(text: Str) -> Text {
-  unicode.split_suffix_where(text, char => is_word_break(char)).0
+  (rest, after) = unicode.split_suffix_where(text, char => is_word_break(char))
+  if after.starts_with(".") and not rest.is_empty() { "{rest}." } else { rest }
 }

@@ -3,18 +3,26 @@ import unicode
 import ./endings
 import ./spelling { words_of }
 
+// One given name, without any dot.
+pub type Given { pub readonly letters: Text, pub readonly is_initial: Bool }
+  claim if @letters.is_ascii() {
+    @is_initial == (@letters.size == 1 and @letters[0].is_letter())
+  }
+
 // All but `written` are in a form that ignores case, dots and spacing.
 pub type Name {
   pub readonly written: Text,
   pub readonly surname: Text,
-  pub readonly given: List<Text>,
+  pub readonly given: List<Given>,
   pub readonly suffix: Text?,  // such as "jr"
   pub readonly key: Text,  // the same for one surname and given names, however they were written
 }
   // But for its hyphens, the key is the surname, a comma and every letter of the given names.
-  claim unbroken(@key.bytes) == unbroken(@surname.bytes) + [','] + @given.join("").bytes
+  claim unbroken(@key.bytes) == unbroken(@surname.bytes) + [','] + letters_of(@given)
 
 spec fn unbroken(text: [u8]) -> [u8] { text.filter(byte => byte != '-') }
+
+spec fn letters_of(given: [Given]) -> [u8] { given.flat_map(name => name.letters.bytes) }
 
 pub type Agreement =
   | same        // the same surname and suffix, and the same given names in full
@@ -47,30 +55,29 @@ pub fn Name.read(text: Str) -> Name {
   if spelling.is_placeholder(folded) { fail Flaw.placeholder }
   if after_comma is some(given) {
     if given.has(',') { fail Flaw.several_commas }
-    return from_parts(written, words.join(" "), words_of(given), suffix)
+    return from_parts(written, words.join(" ").replace(".", ""), words_of(given), suffix)
   }
 
   if is_all_initials(last_word) { fail Flaw.ends_in_initial }
-  from_parts(written, last_word, words[..words.size - 1], suffix)
+  from_parts(written, last_word.trim_suffix("."), words[..words.size - 1], suffix)
 }
 
 // The key runs names together, and initials together, but never the one with the other. So Wei Ming
 // is Weiming and J. P. is JP, but Paul A. isn't Paula. A word such as Min-A is all one name.
 fn from_parts(written: Str, surname: Str, given_words: [Str], take suffix: Text?) -> Name {
-  var given = List<Text>(), key = "{surname},", was_initial = false
+  var given = List<Given>(), key = "{surname},", was_initial = false
   for word in given_words {
-    invariant unbroken(key.bytes) == unbroken(surname.bytes) + [','] + given.join("").bytes
+    invariant unbroken(key.bytes) == unbroken(surname.bytes) + [','] + letters_of(given)
 
-    letters = word.replace("-", "")
-    if letters.is_empty() { continue }
-    if not given.is_empty() and is_initial(letters) != was_initial { key.push('-') }
-    was_initial = is_initial(letters)
+    whole = Given.read(word.replace("-", "")) else continue
+    if not given.is_empty() and whole.is_initial != was_initial { key.push('-') }
+    was_initial = whole.is_initial
     for part in word.split('-') {
-      invariant unbroken(key.bytes) == unbroken(surname.bytes) + [','] + given.join("").bytes
+      invariant unbroken(key.bytes) == unbroken(surname.bytes) + [','] + letters_of(given)
 
-      if part.is_empty() { continue }
-      given.push(part)
-      key.add(part)
+      name = Given.read(part) else continue
+      key.add(name.letters)
+      given.push(name)
     }
   }
 
@@ -95,7 +102,7 @@ pub fn agreement(a: Name, b: Name) -> Agreement {
   }
 
   // And such a clash is overlooked only if it's the same name with other breaks, as Wei-Ming is.
-  spec is_one_spelling = a.key == b.key and a.given.join("") == b.given.join("")
+  spec is_one_spelling = a.key == b.key and letters_of(a.given) == letters_of(b.given)
   claim if result != :conflicting and not is_one_spelling {
     every at in 0..min(a.given.size, b.given.size) { not clash(a.given[at], b.given[at]) }
   }
@@ -104,8 +111,8 @@ pub fn agreement(a: Name, b: Name) -> Agreement {
   claim if result == :same {
     is_one_spelling
       and a.suffix == b.suffix
-      and not a.given.all(name => is_initial(name))
-      and not b.given.all(name => is_initial(name))
+      and not a.given.all(name => name.is_initial)
+      and not b.given.all(name => name.is_initial)
   }
 
   if a.surname != b.surname { return :conflicting }
@@ -124,26 +131,49 @@ pub fn agreement(a: Name, b: Name) -> Agreement {
 }
 
 // Two given names differ, and neither is the other's initial.
-spec fn clash(a: Str, b: Str) -> Bool {
-  a != b and not (is_initial(a) and b.starts_with(a)) and not (is_initial(b) and a.starts_with(b))
+spec fn clash(a: Given, b: Given) -> Bool {
+  a.letters != b.letters
+    and not (a.is_initial and b.letters.starts_with(a.letters))
+    and not (b.is_initial and a.letters.starts_with(b.letters))
 }
 
-fn Name.is_spelled_out(self) -> Bool { @given.any(name => not is_initial(name)) }
+fn Name.is_spelled_out(self) -> Bool { @given.any(name => not name.is_initial) }
 
-fn could_match(a: Str, b: Str) -> Bool {
-  a == b or is_initial(a) and b.starts_with(a) or is_initial(b) and a.starts_with(b)
+fn could_match(a: Given, b: Given) -> Bool {
+  a.letters == b.letters
+    or a.is_initial and b.letters.starts_with(a.letters)
+    or b.is_initial and a.letters.starts_with(b.letters)
 }
 
 // As W and J-P are, but not Min-A.
 fn is_all_initials(word: Str) -> Bool {
-  parts = word.split('-').filter(part => not part.is_empty())
-  not parts.is_empty() and parts.all(part => is_initial(part))
+  parts = word.split('-').filter_map(part => Given.read(part))
+  not parts.is_empty() and parts.all(part => part.is_initial)
 }
 
-// One letter, with any accents that follow it. In a script without capitals, such as Chinese, one
-// character can be a whole name.
-fn is_initial(name: Str) -> Bool {
-  // This runs for every two namesakes, and counting graphemes is slow.
-  if name.is_ascii() { return name.size == 1 and name[0].is_letter() }
-  unicode.grapheme_count(name) == 1 and name.chars.any(c => unicode.is_lower(c))
+// Takes a word with any dot after it, and returns none if there's nothing else. A letter with no
+// capital is an initial only with its dot, since in Chinese one character can be a whole name.
+fn Given.read(word: Str) -> Given? {
+  letters = word.trim_suffix(".")
+  if letters.is_empty() { return none }
+  is_initial = if letters.is_ascii() {
+    letters.size == 1 and letters[0].is_letter()
+  } else {
+    unicode.grapheme_count(letters) == 1
+      and (letters.chars.any(char => unicode.is_lower(char))
+        or word.ends_with(".") and is_lone_letter(letters))
+  }
+
+  Given { letters, is_initial }
+}
+
+// The first and last code point of each range.
+const accents: List<Int> = unicode.property_ranges("Diacritic") else panic("that's a property")
+
+// It may have accents, as ज़ has, but no vowel sign, as रा has.
+fn is_lone_letter(grapheme: Str) -> Bool {
+  chars = grapheme.char_list()
+  unicode.is_letter(chars[0]) and chars[1..].all(char => {
+    accents.chunks(2).any(range => range[0] <= Int(char) <= range[1])
+  })
 }

@@ -2,13 +2,19 @@ fn name(text: Str) -> Name {
   Name.read(text) catch _ { panic("that's a name") }
 }
 
+fn whole(letters: Str) -> Given { Given { letters, is_initial: false } }
+
+fn initial_of(letters: Str) -> Given { Given { letters, is_initial: true } }
+
+fn Name.given_letters(self) -> List<Text> { @given.map(part => part.letters) }
+
 fn compare(a: Str, b: Str) -> Agreement { agreement(name(a), name(b)) }
 
 test "a name is read with its surname last, or before a comma" {
   expect name(" Wei-Ming  Chen ") == Name {
     written: "Wei-Ming  Chen",
     surname: "chen",
-    given: ["wei", "ming"],
+    given: [whole("wei"), whole("ming")],
     suffix: none,
     key: "chen,weiming",
   }
@@ -16,7 +22,7 @@ test "a name is read with its surname last, or before a comma" {
   expect name("van der Berg, J.P.") == Name {
     written: "van der Berg, J.P.",
     surname: "van der berg",
-    given: ["j", "p"],
+    given: [initial_of("j"), initial_of("p")],
     suffix: none,
     key: "van der berg,jp",
   }
@@ -34,7 +40,7 @@ test "a name is kept as it was written, with its suffix and et al." {
   expect name("Smith, John, Jr., et al.") == Name {
     written: "Smith, John, Jr., et al.",
     surname: "smith",
-    given: ["john"],
+    given: [whole("john")],
     suffix: "jr",
     key: "smith,john",
   }
@@ -51,7 +57,9 @@ test "a word that only looks like a suffix or et al. is part of the name" {
     ("Janet Al", "al", "janet"),
   )
   found = name(written)
-  expect found.surname == surname and found.given.join(" ") == given and found.suffix is none
+  expect found.surname == surname
+    and found.given_letters().join(" ") == given
+    and found.suffix is none
 }
 
 test "a name that only looks as if it ends in an initial is read" {
@@ -134,5 +142,5 @@ test "a name's key has just the letters of its surname and given names" (text: T
     return
   }
 
-  expect found.key.replace("-", "") == "roy,{found.given.join("")}"
+  expect found.key.replace("-", "") == "roy,{found.given_letters().join("")}"
 }
