@@ -11,8 +11,11 @@ import extra/tui
 // NOTES.md promises about seven seconds, and this leaves room for a slow machine.
 const replay_limit = 14s
 
+// For a key or a start that should take about a second.
+const quick_limit = 4s
+
 // Types each step's keys, waits until a terminal emulator shows its text, and at last quits.
-fn play(child: exec.Child, steps: [(Text, Text)]) {
+fn play(child: exec.Child, steps: [(Text, Text)], key_limit: Duration = 30s) {
   terminal = Exec.stream(child, :input) else panic("it has no terminal")
   var screen = tui.Pane.new(80, 24, 0)
   for (keys, text) in steps {
@@ -21,6 +24,7 @@ fn play(child: exec.Child, steps: [(Text, Text)]) {
     wait_for(terminal, edit screen, text)
     taken = Clock.monotonic() - started
     if keys == "r" and taken > replay_limit { panic("a replay took {taken}") }
+    if keys != "r" and taken > key_limit { panic("it took {taken} to show {text}") }
   }
 
   terminal.add("q".bytes)
@@ -56,6 +60,33 @@ fn database_records() -> Text {
   var text = "id,name,coauthors,institution,year\n"
   for number in 0..500_000 { text.add("P{number},Al Roy{number / 10},,Alder,\n") }
   text
+}
+
+// The crowd as C0 to C2999, and then P0 to P19999, with ten by each scholar.
+fn crowd_and_others() -> Text {
+  others = List.filled_by(20_000, number => "P{number},Al Roy{number / 10},,Alder,\n")
+  crowded_records().replace("\nP", "\nC") + others.join("")
+}
+
+fn play_with_older_marks(program: Path, options: exec.Start) {
+  io.save("many.csv", crowd_and_others())
+  older = List.filled_by(2000, at => "P{at * 10},P{at * 10 + 1},different\n")
+  io.save("older.csv", "a,b,mark\n{older.join("")}")
+  command: Command = "{program} many.csv --marks older.csv"
+  :started(first) = exec.start(command, options) else panic("it didn't start")
+  play(
+    first,
+    steps: [
+      ("", "0 of 18999"),
+      ("/C0\r /C1\r d", "C0 and C1 are by different people."),
+      ("r", "With 2,001 marks, the merges end in 4,002 profiles."),
+      ("\x1b[D", "Step 18997 of 18998"),
+    ],
+    key_limit: quick_limit,
+  )
+
+  :started(second) = exec.start(command, options) else panic("it didn't start")
+  play(second, [("", "0 of 18998")], quick_limit)
 }
 
 fn main() {
@@ -105,6 +136,8 @@ fn main() {
   for paper in 0..60 { steps.push(marking_step(paper, 3000 + paper)) }
   steps.push(("r", "With 60 marks, the merges end in 61 profiles."))
   play(on_mix, steps)
+
+  play_with_older_marks("{program}", options)
 
   io.save("database.csv", database_records())
   :started(on_database) =
