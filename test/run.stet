@@ -89,6 +89,41 @@ fn play_with_older_marks(program: Path, options: exec.Start) {
   play(second, [("", "0 of 18998")], quick_limit)
 }
 
+// One mark blocks over two million links. No key may be slow, whatever the other marks are, and
+// wherever that one is among them.
+fn play_with_marks_in_any_order(program: Path, options: exec.Start) {
+  io.save("many.csv", crowd_and_others())
+  kinds: List<(List<Text>, Int)> = [
+    (List.filled_by(2000, at => "P{at * 10},P{at * 10 + 1},different\n"), 18_998),
+    (List.filled_by(2000, at => "P{at * 10},P{at * 10 + 1},same\n"), 20_998),
+    (List.filled_by(4000, at => "C{at % 2},P{at},different\n"), 20_998),
+    (List.filled_by(1499, at => "C{at * 2 + 2},C{at * 2 + 3},different\n"), 20_998),
+    (List.filled_by(100_000, at => many_marks_row(at)), 20_998),
+  ]
+  for (others, merges) in kinds {
+    for place in [0, others.size / 2, others.size] {
+      rows = "{others[..place].join("")}C0,C1,different\n{others[place..].join("")}"
+      io.save("any.csv", "a,b,mark\n{rows}")
+      :started(run) =
+        exec.start("{program} many.csv --marks any.csv", options) else panic("it didn't start")
+      steps: List<(Text, Text)> = [
+        ("", "0 of {merges}"),
+        ("e", "Step {merges} of"),
+        ("\x1b[D", "Step {merges - 1} of"),
+        ("u", "are no longer marked."),
+      ]
+      play(run, steps, quick_limit)
+    }
+  }
+}
+
+// Each P paper is marked as the same person as the first of its ten, and as different from others.
+fn many_marks_row(at: Int) -> Text {
+  (paper, round) = (at / 5, at % 5)
+  if round == 0 and paper % 10 != 0 { return "P{paper},P{paper - paper % 10},same\n" }
+  "P{paper},P{(paper + 10 * (round + 1)) % 20_000},different\n"
+}
+
 fn main() {
   program = Env.get("PROGRAM") else panic("PROGRAM isn't set")
   options = exec.Start {
@@ -137,6 +172,7 @@ fn main() {
   steps.push(("r", "With 60 marks, the merges end in 61 profiles."))
   play(on_mix, steps)
 
+  play_with_marks_in_any_order("{program}", options)
   play_with_older_marks("{program}", options)
 
   io.save("database.csv", database_records())
