@@ -94,7 +94,8 @@ points and outranks every score.
 Every two papers with one surname are compared, coauthor by coauthor. 10,000 of them load in about
 4 seconds, or 14 if each has 20 coauthors, and 1,200 with 3,000 coauthors each take nearly a minute.
 3,000 that are all linked to each other take about 200 MB. With ten papers to a surname, 800,000
-load in about 3 seconds and take 600 MB. With 10,000 marks on those, a new mark takes about a second.
+load in about 3 seconds and take 600 MB. With 26,000 marks on those, a new mark takes under a second,
+and the order of the marks makes no difference to the time.
 
 ## Limits
 The input can't settle these, so they get no warning:

@@ -2,6 +2,7 @@
 //
 // Step 0 has each paper in a profile of its own, and step n comes after the first n merges. A
 // profile is known by its first paper.
+import ./barriers { Barriers }
 import ./links { Link, Links }
 
 pub table Verdict | people: Str {
@@ -135,9 +136,7 @@ pub fn History.new(take links: Frozen<Links>, take marks: List<Mark>) -> History
   claim if fails Clash { apart } { is_clash(marks, apart) }
 
   var grouping = Grouping.by_marks(links.paper_count, marks)
-
-  // Marks pile up from run to run, so they're searched only for a link between two marked profiles.
-  var is_marked = marked_profiles(marks, grouping.profile_of)
+  var barriers = barriers_of(marks, grouping.profile_of)
 
   // Profiles only grow, so a link that's refused once stays refused, and one pass is enough.
   for at, link in links.ranked {
@@ -148,40 +147,52 @@ pub fn History.new(take links: Frozen<Links>, take marks: List<Mark>) -> History
       not is_permitted(marks, grouping.merges, scored(links.ranked[done]))
     }
 
-    invariant flags_marked(is_marked, marks, grouping.profile_of)
+    invariant are_barriers_of(barriers, marks, grouping.profile_of)
 
-    (a, b) = (grouping.profile_of[link.a], grouping.profile_of[link.b])
-    if a == b { continue }
-    if is_marked[a] and is_marked[b] and not permits(marks, grouping.profile_of, scored(link)) {
-      continue
+    if permits(barriers, grouping.profile_of, scored(link)) {
+      grouping.merge(scored(link), edit barriers)
     }
-
-    is_marked[min(a, b)] = is_marked[a] or is_marked[b]
-    grouping.merge(scored(link))
   }
 
   History { links, marks, merges: grouping.merges }
 }
 
-// Returns for each profile whether it holds a marked paper.
-fn marked_profiles(marks: [Mark], profile_of: [Size]) -> List<Bool> {
-  claim flags_marked(result, marks, profile_of)
-
-  var is_marked = List.filled(profile_of.size, false)
-  for mark in marks {
-    is_marked[profile_of[mark.a]] = true
-    is_marked[profile_of[mark.b]] = true
+// Marks pile up from run to run, so a link is checked against these, and never against each mark.
+fn barriers_of(marks: [Mark], profile_of: [Size]) -> Barriers {
+  proved require every mark in marks {
+    mark.b < profile_of.size
+      and if mark.verdict == :different { profile_of[mark.a] != profile_of[mark.b] }
   }
 
-  is_marked
+  claim are_barriers_of(result, marks, profile_of)
+
+  var barriers = Barriers()
+  for at, mark in marks {
+    invariant are_barriers_of(barriers, marks[..at], profile_of)
+
+    if mark.verdict == :different { barriers.add(profile_of[mark.a], profile_of[mark.b]) }
+  }
+
+  barriers
 }
 
-spec fn flags_marked(is_marked: [Bool], marks: [Mark], profile_of: [Size]) -> Bool {
-  is_marked.size == profile_of.size and every mark in marks {
+// Two profiles are parted just if a mark of different people has a paper in each.
+spec fn are_barriers_of(barriers: Barriers, marks: [Mark], profile_of: [Size]) -> Bool {
+  (every mark in marks {
     mark.b < profile_of.size
-      and is_marked.get(profile_of[mark.a]) == true
-      and is_marked.get(profile_of[mark.b]) == true
-  }
+      and if mark.verdict == :different { barriers.part(profile_of[mark.a], profile_of[mark.b]) }
+  })
+    and every a: Size {
+      every b: Size {
+        if barriers.part(a, b) {
+          any mark in marks {
+            mark.verdict == :different
+              and (profile_of[mark.a] == a and profile_of[mark.b] == b
+                or profile_of[mark.a] == b and profile_of[mark.b] == a)
+          }
+        }
+      }
+    }
 }
 
 // Returns a mark of different people whose papers same-person marks alone would join, if any.
@@ -218,6 +229,7 @@ fn Grouping.by_marks(paper_count: Size, marks: [Mark]) -> Grouping {
 
   members: List<List<Size>> = List.filled_by(paper_count, paper => [paper])
   var grouping = Grouping { merges: [], profile_of: each_alone(paper_count), members }
+  var barriers = barriers_of(marks, grouping.profile_of)
   for at, mark in marks {
     invariant grouping.profile_of.size == paper_count
       and keeps_together(marks[..at], grouping.merges)
@@ -225,6 +237,8 @@ fn Grouping.by_marks(paper_count: Size, marks: [Mark]) -> Grouping {
     invariant every step, merge in grouping.merges {
       merge.link.score is none and is_best([], marks, grouping.merges[..step], merge)
     }
+
+    invariant are_barriers_of(barriers, marks, grouping.profile_of)
 
     // The marks leave no choice about any of these merges.
     invariant every others: List<Merge> {
@@ -238,22 +252,25 @@ fn Grouping.by_marks(paper_count: Size, marks: [Mark]) -> Grouping {
     }
 
     link = marked(mark)
-    if marks.first_where(other => blocks(other, grouping.profile_of, link)) is some(apart) {
-      fail Clash { apart }
+    if not permits(barriers, grouping.profile_of, link) {
+      apart = marks.first_where(other => blocks(other, grouping.profile_of, link))
+      fail Clash { apart: apart else panic("every barrier comes from a mark") }
     }
 
-    grouping.merge(link)
+    grouping.merge(link, edit barriers)
   }
 
   grouping
 }
 
-fn Grouping.merge(edit self, link: MergeLink) {
-  proved require not are_together(@merges, link.a, link.b)
+fn Grouping.merge(edit self, link: MergeLink, edit barriers: Barriers) {
+  proved require link.a < @profile_of.size and link.b < @profile_of.size
+  proved require permits(barriers, @profile_of, link)
 
   (a, b) = (@profile_of[link.a], @profile_of[link.b])
   merge = Merge { link, kept: min(a, b), absorbed: max(a, b) }
   apply(merge, edit @profile_of, edit @members)
+  barriers.merge(merge.kept, merge.absorbed)
   @merges.push(merge)
 }
 
@@ -291,8 +308,9 @@ fn apply(merge: Merge, edit profile_of: List<Size>, edit members: List<List<Size
 
 fn each_alone(paper_count: Size) -> List<Size> { List.filled_by(paper_count, paper => paper) }
 
-fn permits(marks: [Mark], profile_of: [Size], link: MergeLink) -> Bool {
-  profile_of[link.a] != profile_of[link.b] and not marks.any(mark => blocks(mark, profile_of, link))
+fn permits(barriers: Barriers, profile_of: [Size], link: MergeLink) -> Bool {
+  (a, b) = (profile_of[link.a], profile_of[link.b])
+  a != b and not barriers.part(a, b)
 }
 
 fn blocks(mark: Mark, profile_of: [Size], link: MergeLink) -> Bool {
@@ -405,18 +423,19 @@ pub fn History.runner_up(self, step: Size) -> MergeLink? {
   }
 
   profile_of = @assignment_at(step - 1)
+  barriers = barriers_of(@marks, profile_of)
   chosen = @merges[step - 1].link
   for mark in @marks {
-    if mark.verdict == :same and rivals(@marks, profile_of, chosen, marked(mark)) {
+    if mark.verdict == :same and rivals(barriers, profile_of, chosen, marked(mark)) {
       return marked(mark)
     }
   }
 
-  scored(try @links.ranked.first_where(link => rivals(@marks, profile_of, chosen, scored(link))))
+  scored(try @links.ranked.first_where(link => rivals(barriers, profile_of, chosen, scored(link))))
 }
 
-fn rivals(marks: [Mark], profile_of: [Size], winner: MergeLink, link: MergeLink) -> Bool {
-  permits(marks, profile_of, link) and not runs_between(profile_of, link, winner.a, winner.b)
+fn rivals(barriers: Barriers, profile_of: [Size], winner: MergeLink, link: MergeLink) -> Bool {
+  permits(barriers, profile_of, link) and not runs_between(profile_of, link, winner.a, winner.b)
 }
 
 // Another link between the winner's two profiles is the same merge, and so no rival.
@@ -498,6 +517,27 @@ pub fn History.blocked_links(self, step: Size) -> List<Link?> {
     :same => none
     :different => strongest.get(profile_pair(profile_of, mark.a, mark.b))
   })
+}
+
+// Returns for each profile whether it holds a marked paper.
+fn marked_profiles(marks: [Mark], profile_of: [Size]) -> List<Bool> {
+  claim flags_marked(result, marks, profile_of)
+
+  var is_marked = List.filled(profile_of.size, false)
+  for mark in marks {
+    is_marked[profile_of[mark.a]] = true
+    is_marked[profile_of[mark.b]] = true
+  }
+
+  is_marked
+}
+
+spec fn flags_marked(is_marked: [Bool], marks: [Mark], profile_of: [Size]) -> Bool {
+  is_marked.size == profile_of.size and every mark in marks {
+    mark.b < profile_of.size
+      and is_marked.get(profile_of[mark.a]) == true
+      and is_marked.get(profile_of[mark.b]) == true
+  }
 }
 
 // The profiles of two papers, the earlier one first.
