@@ -366,3 +366,15 @@ test "d, m and u only stop a replay, and work again once it has stopped" with sc
     expect read_file("m.csv") == "{header}P01,P02,different\n"
   })
 }
+
+test "a spreadsheet's empty rows are skipped in both files, and count as lines" with scenarios {
+  scenarios.run(main.main, autostart: false, () => {
+    write_file("r.csv", papers.sample.replace("\nP09", "\n,,,,,\nP09") + ",,,,,\n")
+    marks = "{header}P01,P02,different\n,,\n \n"
+    write_file("m.csv", marks)
+    run = start("r.csv --marks m.csv", "Step  0 of 11")
+    expect shown(run).contains("16 papers in") and shown(run).contains(" 1 mark ─")
+    write_file("m.csv", "{marks}P03,P04,maybe\n")
+    expect_refusal("r.csv --marks m.csv", "\"m.csv\": line 5: a mark is either same or different")
+  })
+}
