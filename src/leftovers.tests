@@ -1,0 +1,80 @@
+// What a spreadsheet leaves in a file makes no difference to what's read or shown.
+import system { FakeDisk }
+import ./marks_file { MarksFile }
+import ./papers
+import ./screen { Screen, down, right }
+import ./summary
+
+with Fs, Disk, FileInfo, FileControl = FakeDisk.new()
+
+// A row of commas and spaces, and the line that it goes before.
+data EmptyRow { place: u8, choices: List<u8> }
+
+// Returns a file with these rows in it, and the same file with blank lines in their places.
+fn with_rows(lines: [Str], rows: [EmptyRow], line_ending: Str) -> (Text, Text) {
+  fillers = [",", ",", ",", " ", "\t", "\u{a0}"]
+  var filled: List<Text> = lines.map(line => "{line}")
+  var blank = copy filled
+  for row in rows.first_items(4) {
+    at = row.place % (filled.size + 1)
+    filled.insert(at, row.choices.map(choice => fillers[choice % fillers.size]).join(""))
+    blank.insert(at, "")
+  }
+
+  (filled.join(line_ending), blank.join(line_ending))
+}
+
+fn records_read(text: Str, needs_ids: Bool) -> Text {
+  found = papers.read(text, needs_ids) catch e { return "{e}" }
+  found.map(paper => "{paper.id} {paper.author.written} {paper.title}").join("; ")
+}
+
+test "in records, a row of commas and spaces is read as a blank line is" (rows: List<EmptyRow>) {
+  last = each("b,Bo Li,,,,", ",Bo Li,,,,", "b,,,,,", ",,,,,x", "b,Bo Li", "a,Bo Li,,,,")
+  lines: List<Str> = ["id,name,coauthors,institution,year,title", "a,Al Roy,,,,", last]
+  (filled, blank) = with_rows(lines, rows, each("\n", "\r\n"))
+  for needs_ids in [false, true] {
+    expect records_read(filled, needs_ids) == records_read(blank, needs_ids)
+  }
+}
+
+fn marks_read(text: Str) -> Text {
+  Fs.files["m.csv"] = copy text.bytes
+  file = MarksFile.open("m.csv", papers.read(papers.sample)) catch e { return "{e}" }
+  "{file.entries.map(entry => (entry.a, entry.b, entry.verdict))}"
+}
+
+test "in a marks file, a row of commas and spaces is read as a blank line is" (
+  rows: List<EmptyRow>,
+) {
+  run_as_written()
+  last = each("P03,P04,same", "X,P04,same", "P03,P04,maybe", ",,same", "P03,,", "P01,P02,same")
+  (filled, blank) = with_rows(["a,b,mark", "P01,P02,different", last], rows, each("\n", "\r\n"))
+  expect marks_read(filled) == marks_read(blank)
+}
+
+test "a row with anything else in it is refused, and a cell's own lines are kept" {
+  header = "name,coauthors,institution,year,title\n"
+  expect papers.read("{header}Roy,,,,\n,,,,x\n") fails papers.Problem.bad_name(3, "", :blank)
+  expect papers.read("{header},,,,\n") fails papers.Problem.no_papers
+  expect papers.read("{header}Roy,,,,\"a\n,,\n \nb\"\n")[0].title == "a\n,,\n \nb"
+}
+
+// Every cell of text has the gap in it. Returns each screen of a session, and then the summary.
+fn session_with(gap: Str, columns: Int) -> List<Text> {
+  var records = "id,name,coauthors,institution,year,title\n"
+  for at, given in ["Wei", "Wei", "W."] {
+    cells = ["paper_{at}", "{given}_Chen", "Al_Roy;Bo_Li", "Skerry_Lab", "2000", "Kelp_beds"]
+    records.add(cells.map(cell => "\"{cell.replace("_", gap)}\"").join(",") + "\n")
+  }
+
+  var screen = Screen(records, size: (columns, 24))
+  shown = ["", right, right, "\x1b[H {down} j", "m", "u", "d", "e"].map(keys => screen.press(keys))
+  shown + summary.lines(screen.app.papers.value, screen.app.history.value)
+}
+
+test "a line break in any cell is shown as a space is, wherever that's shown" {
+  line_break = each("\n", "\r\n", "\r", "\x0b", "\x0c", "\u{85}", "\u{2028}", "\u{2029}")
+  columns = each(80, 160)
+  expect session_with(line_break, columns) == session_with(" ", columns)
+}
