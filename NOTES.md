@@ -40,8 +40,10 @@
 - `doi:doi:P01` isn't `doi:P01`, since just one prefix is set aside from each id.
 - A mark waits, in its place in the file, while one of its ids names no paper. It can't clash with
   another mark until it's in force, but it's a bad row if its two ids count as one.
-- In a marks file, case counts in the header and in `same` and `different`. Blank lines and spaces
-  around a cell don't count. An empty file has a bad header.
+- In a marks file, case counts in the header and in `same` and `different`. Spaces around a cell
+  don't count. An empty file has a bad header.
+- In both files, a row whose cells are all blank is skipped, however many it has, even if they're
+  quoted or it's above the header. It counts as a line in a message, and a save doesn't keep it.
 - A save keeps each old row's ids as they were written, in their order, and drops the repeats of a
   mark, however they're spelled. A new row has the records' ids, as do the screen, the summary and
   the output.

@@ -4,6 +4,7 @@ import io
 import unicode
 import ./history { Mark, Verdict, toggled }
 import ./ids { Named }
+import ./leftovers { next_filled_row }
 import ./papers { Paper }
 
 // A row of the file, with its ids as they're written. `mark` is none while one names no paper.
@@ -139,13 +140,13 @@ fn parse(contents: [u8], papers: [Paper]) -> List<Entry> {
   text = contents.utf8()
     else fail BadLine { line: first_line_not_utf8(contents), flaw: :not_csv(:invalid_utf8) }
   var reader = csv.reader(text, ',')
-  if not reader.next() or cells(reader) is not ["a", "b", "mark"] {
+  if not next_filled_row(edit reader) or cells(reader) is not ["a", "b", "mark"] {
     fail BadLine { line: reader.line, flaw: :bad_header }
   }
 
   index = ids.Index(papers)
   var entries = List<Entry>(), seen = Set<(Named, Named, Verdict)>(), lines = Map<Mark, Size>()
-  while reader.next() {
+  while next_filled_row(edit reader) {
     invariant every mark: Mark {
       in_force(entries).count_of(mark) == if lines.has(mark) { 1 } else { 0 }
     }

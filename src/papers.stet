@@ -2,6 +2,7 @@
 import csv
 import unicode
 import ./ids
+import ./leftovers { next_filled_row }
 import ./names { Flaw, Name }
 import ./spelling
 
@@ -70,24 +71,26 @@ pub fn read(text: Str, needs_ids: Bool = false) -> List<Paper> {
   // A marks file can tell every two papers apart, whichever of them a later export lacks.
   claim if succeeds and needs_ids { ids.are_distinct(result) }
 
-  var reader = csv.named_reader(text, ',')
-  reader.rename_columns(column => column.trim().lower_ascii())
-  for column in required_columns {
-    if not reader.names.has(column) { fail Problem.missing_column(column) }
-  }
-
+  // A named reader would refuse an empty row of the wrong length, or take one for the header.
+  var reader = csv.reader(text, ',')
+  columns = read_header(edit reader)
   var papers = List<Paper>(), seen = Map<Text, Text>()
-  while reader.next() {
+  while next_filled_row(edit reader) {
     invariant if needs_ids {
       ids.are_distinct(papers) and every earlier in papers { seen.has(ids.key(earlier.id)) }
     }
 
-    if needs_ids and cell(reader, "id").is_empty() { fail Problem.no_id(reader.line) }
-    paper = read_row(reader, default_id: "#{papers.size + 1}")
+    if reader.row.size != columns.size {
+      fail csv.ParseError { line: reader.line, kind: :wrong_cell_count }
+    }
+
+    row = Row { line: reader.line, columns, cells: reader.row }
+    if needs_ids and cell(row, "id").is_empty() { fail Problem.no_id(row.line) }
+    paper = read_row(row, default_id: "#{papers.size + 1}")
     key = if needs_ids { ids.key(paper.id) } else { paper.id }
     if seen.get(key) is some(earlier) {
-      if earlier == paper.id { fail Problem.repeated_id(reader.line, paper.id) }
-      fail Problem.respelled_id(reader.line, paper.id, earlier)
+      if earlier == paper.id { fail Problem.repeated_id(row.line, paper.id) }
+      fail Problem.respelled_id(row.line, paper.id, earlier)
     }
 
     seen[key] = paper.id
@@ -98,7 +101,24 @@ pub fn read(text: Str, needs_ids: Bool = false) -> List<Paper> {
   papers
 }
 
-fn read_row(row: csv.Reader, default_id: Str) -> Paper {
+fn read_header(edit reader: csv.Reader) -> List<Text> {
+  if not next_filled_row(edit reader) { fail Problem.missing_column(required_columns[0]) }
+  columns: List<Text> = reader.row.map(column => column.trim().lower_ascii())
+  named = columns.filter(column => not column.is_empty())
+  if Set.of(named).size < named.size {
+    fail csv.ParseError { line: reader.line, kind: :duplicate_column }
+  }
+
+  for column in required_columns {
+    if not columns.has(column) { fail Problem.missing_column(column) }
+  }
+
+  columns
+}
+
+type Row { line: Size, columns: [Text], cells: [Text] }
+
+fn read_row(row: Row, default_id: Str) -> Paper {
   (id, name) = (cell(row, "id"), cell(row, "name"))
   author = Name.read(name) catch flaw { fail Problem.bad_name(row.line, name, flaw) }
   Paper {
@@ -112,9 +132,12 @@ fn read_row(row: csv.Reader, default_id: Str) -> Paper {
 }
 
 // An optional column that's left out reads as blank.
-fn cell(row: csv.Reader, column: Str) -> Text { unicode.trim(row.get(column) else "") }
+fn cell(row: Row, column: Str) -> Text {
+  at = row.columns.find_where(name => name == column) else return ""
+  unicode.trim(row.cells[at])
+}
 
-fn read_coauthors(row: csv.Reader, author: Name) -> Map<Text, Text> {
+fn read_coauthors(row: Row, author: Name) -> Map<Text, Text> {
   claim if succeeds { are_other_people(result, author) }
 
   var coauthors = Map<Text, Text>()
@@ -140,7 +163,7 @@ fn read_institution(written: Str) -> Institution? {
   Institution { written, key: unicode.words(folded).join(" ") }
 }
 
-fn read_year(row: csv.Reader) -> Year? {
+fn read_year(row: Row) -> Year? {
   written = cell(row, "year")
   if written.is_empty() { return none }
   number = written.to_int() else fail Problem.bad_year(row.line, written)

@@ -57,6 +57,13 @@ test "a file needs its columns and a paper" {
   expect read(header) fails Problem.no_papers
 }
 
+test "a header names no column twice, and a row has a cell for each column" {
+  twice = each("name", " NAME", "notes,Notes")
+  expect read("\n{twice},{header}") fails csv.ParseError { line: 2, kind: :duplicate_column }
+  expect read(",,{header},,Chen,,,\n").size == 1
+  expect read("{header}Chen,,,,\n") fails csv.ParseError { line: 2, kind: :wrong_cell_count }
+}
+
 test "any text is read or refused" (text: Text) {
   papers = read(header + each(text, "Chen,{text},{text},")) catch _ { return }
   expect not papers.is_empty()
