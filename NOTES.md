@@ -86,6 +86,8 @@
 - A placeholder has no letter or digit, or is just N/A, NA, none, null, unknown, others, anonymous
   or et al. As an institution or a coauthor it counts as blank, and as an author it's a bad record.
   So is a coauthor with no surname, such as ".".
+- A line break inside a cell, CR LF included, is one space on the screen and in the summary. The
+  output and the marks file keep it, and a search doesn't take it for a space.
 - A paper with no id is called #1, #2 and so on, by its row. Two papers can't have one id.
 - An id that must be shortened keeps its end, after "…", and never fewer than its last five
   characters. The list has 12 columns for it. If that isn't room enough, a line drops words such as

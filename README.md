@@ -74,7 +74,8 @@ aside from any name, in any case, and so are any closing commas, `*`, `†` and 
 In any script, a lone letter with a dot after it is an initial, as in `र. शर्मा`. Without the dot, a
 letter that has no capital is a whole name, as in `"陈, 伟"`.
 
-A blank line, or a row of nothing but commas and spaces, is skipped, as it is in a marks file.
+A blank line, or a row of nothing but commas and spaces, is skipped, as it is in a marks file. A line
+break inside a cell is drawn as a space.
 
 A file is refused, with the line to mend, if an author or coauthor is written like `Chen W` or has
 two commas or more, or if an author is a placeholder such as `Anonymous` or `N/A`. A coauthor who

@@ -2,6 +2,7 @@
 import unicode
 import extra/term_ui as ui
 import extra/tui { Run, Style }
+import ./leftovers { on_one_line }
 import ./styles
 
 // An id is never cut down to fewer characters than this.
@@ -40,7 +41,7 @@ fn last_characters(text: Str, count: Size) -> Str {
 fn printable(text: Str) -> Text {
   if not text.chars.any(char => char.is_unsafe_to_print()) { return text }
   var shown = ""
-  for char in text.chars {
+  for char in on_one_line(text).chars {
     is_control = char.is_unsafe_to_print() and not unicode.is_default_ignorable(char)
     shown.push_char(if char == '\t' { ' ' } else if is_control { '?' } else { char })
   }

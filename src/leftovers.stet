@@ -10,3 +10,12 @@ pub fn next_filled_row(edit reader: csv.Reader) -> Bool {
 
   false
 }
+
+// The text as it's shown, with a space for each line break. Files keep a cell as it was written.
+pub fn on_one_line(text: Str) -> Text {
+  lines = unicode.split_where(text.replace("\r\n", "\n"), char => {
+    char is '\n'..='\r' | '\u{85}' | '\u{2028}' | '\u{2029}'
+  })
+
+  lines.join(" ")
+}

@@ -73,6 +73,14 @@ fn session_with(gap: Str, columns: Int) -> List<Text> {
   shown + summary.lines(screen.app.papers.value, screen.app.history.value)
 }
 
+test "a name isn't shown twice for having a line break on just one paper" {
+  var screen = Screen("name,coauthors,institution,year\nAl Roy,,Alder,\n\"Al\nRoy\",,Alder,\n")
+  expect screen.press(right).contains("+25 both by Al Roy")
+  _ = screen.press("\x1b[H {down} m")
+  expect summary.lines(screen.app.papers.value, screen.app.history.value).last()
+    == "  Al Roy: #1, #2"
+}
+
 test "a line break in any cell is shown as a space is, wherever that's shown" {
   line_break = each("\n", "\r\n", "\r", "\x0b", "\x0c", "\u{85}", "\u{2028}", "\u{2029}")
   columns = each(80, 160)

@@ -3,6 +3,7 @@ import extra/term_ui as ui
 import extra/tui { Style }
 import ./app { App }
 import ./id_line
+import ./leftovers { on_one_line }
 import ./scene { Place, Row }
 import ./styles
 
@@ -35,7 +36,7 @@ pub fn show(edit app: App) {
   ui.panel(title, width: :fill, padding: (1, 0), () => ui.with_size((width, _) => {
     shown = columns[..if width < width_for_titles { columns.size - 1 } else { columns.size }]
     selected = ui.table_list("papers", shown, rows.size, selected, (row, column) => {
-      ui.label(cell_text(app, rows[row], column), style: row_style(app, rows[row]))
+      ui.label(on_one_line(cell_text(app, rows[row], column)), style: row_style(app, rows[row]))
     })
   }))
 

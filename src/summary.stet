@@ -1,6 +1,7 @@
 // What's left on the terminal after the screen closes, so that the curator keeps her corrections.
 import printf
 import ./history { History, Verdict }
+import ./leftovers { on_one_line }
 import ./papers { Paper }
 
 // Lists the marks, and each final profile that holds a marked paper. Marks change no other profile.
@@ -17,7 +18,7 @@ pub fn lines(papers: [Paper], history: History) -> List<Text> {
   report.push("Corrected profiles:")
   for profile in corrected_profiles(history) { report.push("  {describe(papers, profile)}") }
 
-  report.map(line => printf.replace_control_chars(line))
+  report.map(line => printf.replace_control_chars(on_one_line(line)))
 }
 
 fn corrected_profiles(history: History) -> List<List<Size>> {
@@ -51,6 +52,6 @@ fn corrected_profiles(history: History) -> List<List<Size>> {
 }
 
 fn describe(papers: [Paper], profile: [Size]) -> Text {
-  spellings = Set.of(profile.map(paper => papers[paper].author.written)).keys()
+  spellings = Set.of(profile.map(paper => on_one_line(papers[paper].author.written))).keys()
   "{spellings.join(" / ")}: {profile.map(paper => papers[paper].id).join(", ")}"
 }

@@ -5,6 +5,7 @@ import ./app { App, Notice }
 import ./chain_line
 import ./dialogs
 import ./id_line { Piece }
+import ./leftovers { on_one_line }
 import ./mark_list
 import ./merge_panels
 import ./profile_list
@@ -110,9 +111,10 @@ fn selected_paper(app: App) {
     // The id comes first, and the rest has what room that leaves.
     space = id_line.words(" ")
     var runs = id_line.fit([space, id_line.id(paper.id, styles.strong), space], width)
-    runs.push(Run { text: paper.title })
+    runs.push(Run { text: on_one_line(paper.title) })
     if not paper.coauthors.is_empty() {
-      runs.push(Run { text: " with {paper.coauthors.values().join("; ")}", style: styles.muted })
+      coauthors = on_one_line(paper.coauthors.values().join("; "))
+      runs.push(Run { text: " with {coauthors}", style: styles.muted })
     }
 
     ui.styled_text(runs, wraps: false)
