@@ -246,6 +246,8 @@ fn App.change_mark(edit self, mark: Mark) -> Bool {
   var marks = @history.marks.filter(other => other != mark)
   if not @history.marks.has(mark) { marks.push(mark) }
   prove marks == wanted
+
+  // The present merges follow the marks that are left, so taking one away can't make a clash.
   prove if before.has(mark) { keeps_together(marks, @history.merges) }
   history = History(@history.links, marks) catch Clash { apart } {
     (text, rest) = match mark.verdict {

@@ -13,6 +13,7 @@ fn is_listed(apart_from: Map<Size, Set<Size>>, a: Size, b: Size) -> Bool {
 
 pub fn Barriers.new() -> Barriers { Barriers { apart_from: Map() } }
 
+// Whether these two profiles have to stay apart.
 pub fn Barriers.part(self, a: Size, b: Size) -> Bool { is_listed(@apart_from, a, b) }
 
 pub fn Barriers.add(edit self, a: Size, b: Size) {

@@ -5,7 +5,7 @@ import ./spelling { is_word_break, words_of }
 
 const suffixes: List<Text> = ["jr", "sr", "ii", "iii", "iv"]
 
-// Returns a folded name without its endings, and its suffix. What's left after one ending is read
+// Returns a folded name without any of those, and its suffix. What's left after one ending is read
 // in the same way, so that the Jr of "Al Roy Jr. III" is no surname either.
 pub fn set_aside(folded: Str) -> (Text, Text?) {
   var name = "{without_and(folded)}", found = List<Text>()

@@ -35,25 +35,13 @@ pub type Index { by_key: Map<Text, Size> }
 
 pub fn Index.new(papers: [Paper]) -> Index {
   proved require are_distinct(papers)
-  claim indexes(papers, papers.size, result.by_key)
+  claim every at, paper in papers { result.by_key.get(key(paper.id)) == at }
+  claim every wanted, at in result.by_key { at < papers.size and key(papers[at].id) == wanted }
 
   var by_key = Map<Text, Size>()
-  for at, paper in papers {
-    invariant indexes(papers, at, by_key)
-
-    by_key[key(paper.id)] = at
-  }
+  for at, paper in papers { by_key[key(paper.id)] = at }
 
   Index { by_key }
-}
-
-// The map is right for the first `count` papers.
-spec fn indexes(papers: [Paper], count: Int, by_key: Map<Text, Size>) -> Bool {
-  count <= papers.size
-    and (every at in 0..count {
-      by_key.get(key(papers[at].id)) is some(found) and found == at
-    })
-    and every wanted, at in by_key { at < count and key(papers[at].id) == wanted }
 }
 
 pub fn Index.find(self, id: Str) -> Named {

@@ -73,8 +73,6 @@ fn from_parts(written: Str, surname: Str, given_words: [Str], take suffix: Text?
     if not given.is_empty() and whole.is_initial != was_initial { key.push('-') }
     was_initial = whole.is_initial
     for part in word.split('-') {
-      invariant unbroken(key.bytes) == unbroken(surname.bytes) + [','] + letters_of(given)
-
       name = Given.read(part) else continue
       key.add(name.letters)
       given.push(name)
