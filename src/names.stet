@@ -69,13 +69,15 @@ fn from_parts(written: Str, surname: Str, given_words: [Str], take suffix: Text?
   for word in given_words {
     invariant unbroken(key.bytes) == unbroken(surname.bytes) + [','] + letters_of(given)
 
-    whole = Given.read(word.replace("-", "")) else continue
-    if not given.is_empty() and whole.is_initial != was_initial { key.push('-') }
-    was_initial = whole.is_initial
+    whole = word.replace("-", "")
+    if whole is "" | "." { continue }
+    if not given.is_empty() and is_initial(whole) != was_initial { key.push('-') }
+    was_initial = is_initial(whole)
     for part in word.split('-') {
-      name = Given.read(part) else continue
-      key.add(name.letters)
-      given.push(name)
+      letters = part.trim_suffix(".")
+      if letters.is_empty() { continue }
+      given.push(Given { letters, is_initial: is_initial(part) })
+      key.add(letters)
     }
   }
 
@@ -145,24 +147,20 @@ fn could_match(a: Given, b: Given) -> Bool {
 
 // As W and J-P are, but not Min-A.
 fn is_all_initials(word: Str) -> Bool {
-  parts = word.split('-').filter_map(part => Given.read(part))
-  not parts.is_empty() and parts.all(part => part.is_initial)
+  parts = word.split('-').filter(part => part is not "" | ".")
+  not parts.is_empty() and parts.all(part => is_initial(part))
 }
 
-// Takes a word with any dot after it, and returns none if there's nothing else. A letter with no
-// capital is an initial only with its dot, since in Chinese one character can be a whole name.
-fn Given.read(word: Str) -> Given? {
+// Takes a word with any dot after it. A letter with no capital is an initial only with its dot,
+// since in Chinese one character can be a whole name.
+fn is_initial(word: Str) -> Bool {
   letters = word.trim_suffix(".")
-  if letters.is_empty() { return none }
-  is_initial = if letters.is_ascii() {
-    letters.size == 1 and letters[0].is_letter()
-  } else {
-    unicode.grapheme_count(letters) == 1
-      and (letters.chars.any(char => unicode.is_lower(char))
-        or word.ends_with(".") and is_lone_letter(letters))
-  }
 
-  Given { letters, is_initial }
+  // This runs for every name that's read, and counting graphemes is slow.
+  if letters.is_ascii() { return letters.size == 1 and letters[0].is_letter() }
+  unicode.grapheme_count(letters) == 1
+    and (letters.chars.any(char => unicode.is_lower(char))
+      or word.ends_with(".") and is_lone_letter(letters))
 }
 
 // The first and last code point of each range.
