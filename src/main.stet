@@ -25,9 +25,9 @@ data Options {
 
 Options is cli.Cli { file as "FILE", marks as "--marks FILE", out as "--out FILE" }
 
-// The output is written only after a look at what it would replace, and only the marks are written
-// in any other way.
-claim before io.save_or_print(out, _) {
+// The output is written only after a fresh look at what it would replace, and only the marks are
+// written in any other way.
+claim before io.save_or_print(out, _) inside output.save {
   out is some(path) and last output.check_replaceable(path) returned _
 }
 
