@@ -2,9 +2,11 @@
 
 ## Open questions about the spec
 - Should a save keep a row that only respells an earlier one? It doesn't, since the two are one
-  mark. But a marks file from when ids such as `P01` and `p01` were still accepted may have a row for
-  each of the two papers. Their records are now refused, and an export that lacks one of them still
-  drops the second row, against rule 7. So rename one such paper in the records and in its rows.
+  mark. But an older marks file may have a row for each of two papers such as `P01` and `p01`.
+  Records with both are refused, but with an export that lacks one, a save drops the second row,
+  against rule 7. So rename one such paper, in the records and in its rows.
+- Is `ส.` the initial of the Thai name `เสรี`, whose vowel is written before its consonant? It's
+  taken not to be, since an initial is a name's first letter. If it is, rules 8 and 9 miss it.
 
 ## Rules that must always hold
 1. Each paper's author entry is in exactly one profile at every step.
@@ -14,8 +16,8 @@
 4. The runner-up is the best other merge that was permitted at that step.
 5. A jump lands on the very merge that joined my two papers.
 6. Sharing a name is never enough to link two papers, and only my own mark links different surnames.
-7. A mark stays in force until I take that very mark away. It only waits while a paper is absent, and
-   a saved one stays in its file, whichever papers an export lacks.
+7. A mark stays in force until I take that very mark away. It only waits while a paper is absent,
+   and a saved one stays in its file, whichever papers an export lacks.
 8. Two papers whose names don't conflict are always linked if they have the points.
 9. A coauthor who could be the paper's own author never earns a point, in any script.
 10. No suffix or "et al." ever links two papers with different surnames.
@@ -75,7 +77,7 @@
   They're compared one at a time, and a hyphen parts them. Wei-Ming Chen and Weiming Chen are the
   same name, but Wei-Ming J. Chen and Weiming Chen conflict. A chain can still bridge a conflict, as
   W. does Wei and Wen.
-- A lone letter may have accents, as `ज़.` has, but not a vowel sign. A letter that has a capital is an
+- An initial may have accents, as `ज़.` has, but not a vowel sign. A letter that has a capital is an
   initial even without its dot.
 - An initial is never part of the name beside it, so Paul A. Smith isn't Paula Smith. A letter that's
   joined by a hyphen is, so Min-A Kim is Mina Kim.

@@ -74,8 +74,8 @@ aside from any name, in any case, and so are any closing commas, `*`, `†` and 
 In any script, a lone letter with a dot after it is an initial, as in `र. शर्मा`. Without the dot, a
 letter that has no capital is a whole name, as in `"陈, 伟"`.
 
-A blank line, or a row of nothing but commas and spaces, is skipped, as it is in a marks file. A line
-break inside a cell is drawn as a space.
+A blank line, or a row of nothing but commas and spaces, is skipped, as it is in a marks file. A
+line break inside a cell is drawn as a space.
 
 A file is refused, with the line to mend, if an author or coauthor is written like `Chen W` or has
 two commas or more, or if an author is a placeholder such as `Anonymous` or `N/A`. A coauthor who
@@ -97,13 +97,14 @@ points and outranks every score.
 Every two papers with one surname are compared, coauthor by coauthor. 10,000 of them load in about
 4 seconds, or 14 if each has 20 coauthors, and 1,200 with 3,000 coauthors each take nearly a minute.
 3,000 that are all linked to each other take about 200 MB. With ten papers to a surname, 800,000
-load in about 3 seconds and take 600 MB. With 26,000 marks on those, a new mark takes under a second,
-and the order of the marks makes no difference to the time.
+load in about 3 seconds and take 600 MB. With 26,000 marks on those, a new mark takes under a
+second, and the order of the marks makes no difference to the time.
 
 ## Limits
 The input can't settle these, so they get no warning:
 - `JP Smith` is a full name, which conflicts with John Paul Smith. Write `J. P. Smith`.
-- So is a longer short form, such as `Yu.` or `रा.`, which conflicts with Yuri or राम. Write `Y.` or `र.`.
+- A short form of more than one letter, such as `Yu.` or `रा.`, is a full name too, which conflicts
+  with Yuri or राम. Write `Y.` or `र.`.
 - An initial is the first letter as it's written, so `ส.` conflicts with the Thai name `เสรี`, whose
   vowel comes first.
 - `Chen WM` has the surname WM. Write `"Chen, W. M."`.
@@ -157,9 +158,9 @@ These hold for any papers and any marks:
 - The link that a mark blocks is the strongest between its two papers' profiles.
 - The profiles chosen for the summary are just the final ones that hold a marked paper.
 - The paper chosen for the output's `profile` is the first one in that paper's final profile.
-- The output is written only once the file in its place has passed a check, and nothing else is
-  written but by saving a mark. Which files pass that check is only tested, and a file that
-  appears in the instant between the check and the write is missed.
+- The output is written only once the file that's then in its place has passed a check, and no file
+  is written in any other way but by saving a mark. Which files pass that check is only tested, and
+  one that appears between the check and the end of the write is missed.
 
 The proofs begin once names have been split, and stop at the values that are drawn or printed. A
 misread name can still fuse two people, as those under Limits can. These are only tested:
