@@ -1,13 +1,5 @@
 # Notes
 
-## Open questions about the spec
-- Should a save keep a row that only respells an earlier one? It doesn't, since the two are one
-  mark. But an older marks file may have a row for each of two papers such as `P01` and `p01`.
-  Records with both are refused, but with an export that lacks one, a save drops the second row,
-  against rule 7. So rename one such paper, in the records and in its rows.
-- Is `ส.` the initial of the Thai name `เสรี`, whose vowel is written before its consonant? It's
-  taken not to be, since an initial is a name's first letter. If it is, rules 8 and 9 miss it.
-
 ## Rules that must always hold
 1. Each paper's author entry is in exactly one profile at every step.
 2. Entries marked as different people never end up together, even through a chain of merges.
@@ -17,7 +9,8 @@
 5. A jump lands on the very merge that joined my two papers.
 6. Sharing a name is never enough to link two papers, and only my own mark links different surnames.
 7. A mark stays in force until I take that very mark away. It only waits while a paper is absent,
-   and a saved one stays in its file, whichever papers an export lacks.
+   and a saved one stays in its file, whichever papers an export lacks. Rows that count as one are
+   one mark.
 8. Two papers whose names don't conflict are always linked if they have the points.
 9. A coauthor who could be the paper's own author never earns a point, in any script.
 10. No suffix or "et al." ever links two papers with different surnames.
@@ -72,7 +65,8 @@
 - Different suffixes conflict. A suffix on only one name conflicts with nothing, but that pair gets
   15 points at most for its names.
 - Names and institutions are compared without case, extra spaces or invisible characters, and all
-  dashes are alike, as are all apostrophes. Accents count, but I, İ, ı and i are one letter.
+  dashes are alike. So are the apostrophes ', ’, ‘ and ʼ, but ´ and ` aren't among them, so O´Neil
+  isn't O'Neil. Accents count, but I, İ, ı and i are one letter.
 - Given names conflict unless they're equal, or one is the other's initial, or one is left out.
   They're compared one at a time, and a hyphen parts them. Wei-Ming Chen and Weiming Chen are the
   same name, but Wei-Ming J. Chen and Weiming Chen conflict. A chain can still bridge a conflict, as

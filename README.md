@@ -47,7 +47,9 @@ so do `p01` and `P01`. No other difference is overlooked, so `P1`, `doi.org/P01`
 itself go by the same comparison. An old row keeps its spelling, and all else has the records' ids.
 
 With `--marks`, records in which two ids count as one, such as `ab` and `AB`, are refused, with the
-later line and both ids. Without it they're two papers.
+later line and both ids. Without it they're two papers. Rows that count as one are one mark, so if
+an older marks file has rows for two papers such as `P01` and `p01`, rename one of those papers, in
+the records and in its rows.
 
 A mark that names an absent id waits in its place, and the list of marks says how many wait. A bad
 row, or a mark that the earlier ones would have refused, stops the start with its line. A change
