@@ -378,3 +378,43 @@ test "a spreadsheet's empty rows are skipped in both files, and count as lines" 
     expect_refusal("r.csv --marks m.csv", "\"m.csv\": line 5: a mark is either same or different")
   })
 }
+
+test "a save keeps neither empty rows nor a respelled repeat" with scenarios {
+  scenarios.run(main.main, autostart: false, () => {
+    write_file("m.csv", ",,\n{header}\"\",\"\",\" \"\nP01,P14,different\np01,P14,different\n")
+    press(start("--marks m.csv", " 1 mark ─"), "{pick("P09", "P16")}m", " 2 marks ─")
+    expect read_file("m.csv") == "{header}P01,P14,different\nP09,P16,same\n"
+  })
+}
+
+test "a line break is listed as a space, but a search and the output keep it" with scenarios {
+  scenarios.run(main.main, autostart: false, () => {
+    write_file("r.csv", "id,name,coauthors,institution,year\nP1,\"Al\nRoy\",,,\n")
+    run = start("r.csv --out o.csv", "P1 Al Roy")
+    press(run, "/Al Roy\r", "No paper mentions Al Roy.")
+    expect exit_code_after(run, "q") == 0
+    expect read_file("o.csv") == "id,name,profile\nP1,\"Al\nRoy\",P1\n"
+  })
+}
+
+test "an earlier output in UTF-16 isn't replaced" with scenarios {
+  scenarios.run(main.main, autostart: false, () => {
+    var utf16: List<u8> = [0xff, 0xfe]
+    for byte in "id,name,profile\n".bytes { utf16.put_le16(byte) }
+    write_file("o.csv", utf16)
+    expect_refusal("--out o.csv", "\"o.csv\" {not_an_output}")
+    expect scenarios.read_file_bytes("o.csv") == utf16
+  })
+}
+
+test "a refusal of the records names their file just if --marks is the reason" with scenarios {
+  scenarios.run(main.main, autostart: false, () => {
+    write_file("r.csv", papers.sample.replace("P02", "P01"))
+    expect_refusal("r.csv --marks m.csv", "line 3: an earlier paper also has the id P01")
+    write_file("r.csv", papers.sample.replace("P02", ""))
+    expect_refusal(
+      "r.csv --marks m.csv",
+      "\"r.csv\": line 3: --marks needs an id for every paper, since row numbers shift",
+    )
+  })
+}

@@ -120,3 +120,22 @@ test "a junior isn't merged with other juniors, or directly with his senior" {
   expect merges_among(authors) == ["#1 #4 45", "#3 #4 45"]
   expect merges_among(authors[..3]).is_empty()
 }
+
+test "two suffixes count together, in either order" {
+  expect merges_among(["Al Roy Jr. III", "Al Roy III Jr."]) == ["#1 #2 55"]
+  expect merges_among(["Al Roy Jr. III", "Al Roy"]) == ["#1 #2 45"]
+  expect merges_among(["Al Roy Jr. III", "Al Roy Jr."]).is_empty()
+}
+
+test "just one leading and is set aside, and no sign before a name's comma" {
+  expect merges_among(["Wei Chen", "& Wei Chen* et al."]) == ["#1 #2 55"]
+  expect merges_among(["Wei Chen", each("& and Wei Chen", "Chen*, Wei")]).is_empty()
+}
+
+test "an initial is the first letter as it's written, even if that's a vowel" {
+  expect merges_among(["เสรี ใจดี", "ส. ใจดี"]).is_empty()
+}
+
+test "an accent isn't an apostrophe" {
+  expect merges_among(["Jo O'Neil", each("Jo O´Neil", "Jo O`Neil")]).is_empty()
+}

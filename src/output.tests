@@ -1,5 +1,5 @@
 import system { FakeDisk, FakeStdout }
-import ./history { Verdict }
+import ./history { Mark, Verdict }
 import ./links { Links }
 import ./model { Library, Sketch }
 
@@ -21,6 +21,16 @@ test "every paper is written once, with its name as written, in the model's last
   }
 
   expect io.read_text("o.csv") == expected
+}
+
+test "a profile is called by its first paper's id" {
+  run_as_written()
+  rows = ["A", "B", "C", "D"].map(id => "{id},Wei Chen,,Alder,2000\n").join("")
+  records = papers.read("id,name,coauthors,institution,year\n{rows}")
+  marks = [Mark { a: 0, b: 2, verdict: :different }, Mark { a: 1, b: 3, verdict: :different }]
+  save("o.csv", records, History(Frozen.of(Links.among(records)), marks))
+  expect io.read_text("o.csv")
+    == "id,name,profile\nA,Wei Chen,A\nB,Wei Chen,A\nC,Wei Chen,C\nD,Wei Chen,C\n"
 }
 
 // Saves the sample's output over a file, and expects that to be replaced or else left whole.

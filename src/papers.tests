@@ -51,6 +51,13 @@ test "a bad record is refused with its line" {
   expect read("{header}Chen,,\n") fails csv.ParseError { line: 2, kind: :wrong_cell_count }
 }
 
+test "the first fault is reported, and in a row that's a missing id, its cells and then a repeat" {
+  start = "id,{header}a,Chen,,,\n"
+  expect read("{start},,,,soon\n", needs_ids: true) fails Problem.no_id(3)
+  expect read("{start}{each("a", "A")},Roy,,,soon\n", needs_ids: true) fails Problem.bad_year(3, _)
+  expect read("{start}A,Roy,,,\nb,,,,\n", needs_ids: true) fails Problem.respelled_id(3, "A", "a")
+}
+
 test "a file needs its columns and a paper" {
   expect read("") fails Problem.missing_column("name")
   expect read("name,coauthors,year\n") fails Problem.missing_column("institution")

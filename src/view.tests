@@ -178,6 +178,19 @@ test "each mark is listed with the link that it blocks at this step" {
     == ["P08 ≠ P12 blocks P08 ╳72╳ P12", "P04 ≠ P09 blocks P04 ╳61╳ P09", "P01 ≠ P02"]
 }
 
+test "two marks can block one link, and leave a merge with no runner-up" {
+  rows = ["A", "B", "C", "D"].map(id => "{id},Wei Chen,,Alder,2000\n").join("")
+  var screen = Screen("id,name,coauthors,institution,year\n{rows}")
+  first = side_panels(screen.press("{mark("A", "C")}{mark("B", "D")}s{right}"))
+  expect first[1] == "55 points link A and B"
+  expect first[7..9] == ["Runner-up, tied", "55 points link B and C"]
+
+  second = screen.press(right)
+  expect second.contains("Step 2 of 2") and second.contains("No other merge was permitted.")
+  expect side_panels(second)[1] == "55 points link C and D"
+  expect listed_marks(second) == ["B ≠ D blocks A ╳55╳ C", "A ≠ C blocks A ╳55╳ C"]
+}
+
 test "taking one mark away keeps the others" {
   shown = screen_after("{three_marks}{mark("P09", "P04")}e")
   expect marked_pairs(shown) == ["P08 ≠ P12", "P01 ≠ P02"]
