@@ -2,10 +2,12 @@
 import io
 import unicode
 import ./chain { Hop }
-import ./history { Clash, History, Mark, Verdict, are_together, is_clash, keeps_together, toggled }
+import ./history { History }
 import ./links { Links }
+import ./marks { Clash, Mark, Verdict, toggled }
 import ./marks_file { MarksFile }
 import ./papers { Paper }
+import ./rules { are_together, is_clash, keeps_together }
 import ./scene { Scene }
 
 pub type Dialog = closed | help | find

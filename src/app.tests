@@ -1,7 +1,7 @@
 // Whole sessions, typed as keys and read back from the screen. The model keeps its own record of
 // what the curator marked, and never looks at the program's.
-import ./history { MergeLink }
 import ./model { Library, Sketch, Step }
+import ./rules { MergeLink }
 import ./screen { Screen, left, listed_marks, listed_profiles, right, side_panels }
 
 type Choice = Int where 0 <= it <= 9

@@ -4,37 +4,12 @@
 // profile is known by its first paper.
 import ./barriers { Barriers }
 import ./links { Link, Links }
-
-pub table Verdict | people: Str {
-  same            | "the same person"
-  different       | "different people"
+import ./marks { Clash, Mark }
+import ./rules {
+  Merge, MergeLink, are_together, is_assignment, is_at_least, is_best, is_clash, is_marked_in,
+  is_permitted, is_rival, is_scored_in, keeps_apart, keeps_together, marked, profile_after, scored,
+  spans,
 }
-
-// The curator's word that two papers are by the same person, or by different people.
-pub data Mark { a: Size, b: Size, verdict: Verdict } where a < b
-
-// The marks once this one has been added as the latest, or taken away if it was there.
-pub spec fn toggled(marks: [Mark], mark: Mark) -> [Mark] {
-  if marks.has(mark) { marks.filter(other => other != mark) } else { marks + [mark] }
-}
-
-pub proof fn toggling_repeats_no_mark(marks: [Mark], mark: Mark) {
-  require every other in marks { marks.count_of(other) == 1 }
-  claim every other in toggled(marks, mark) { toggled(marks, mark).count_of(other) == 1 }
-}
-
-// Same-person marks alone would join the two papers that `apart` marks as different.
-pub data Clash { apart: Mark }
-
-// What a merge rests on. It has no score if it's the curator's mark.
-pub data MergeLink { a: Size, b: Size, score: Int? }
-
-fn scored(link: Link) -> MergeLink { MergeLink { a: link.a, b: link.b, score: link.score } }
-
-fn marked(mark: Mark) -> MergeLink { MergeLink { a: mark.a, b: mark.b, score: none } }
-
-// `link` joins the profile `absorbed` to the profile `kept`.
-pub data Merge { link: MergeLink, kept: Size, absorbed: Size }
 
 pub type History {
   pub readonly links: Frozen<Links>,
@@ -53,81 +28,6 @@ pub type History {
   // The highest-ranking permitted merge always goes first, until none is left.
   claim every step, merge in @merges { is_best(@links.ranked, @marks, @merges[..step], merge) }
   claim every link in @links.ranked { not is_permitted(@marks, @merges, scored(link)) }
-
-// The profile that a paper is in after these merges.
-pub spec fn profile_after(merges: [Merge], paper: Int) -> Int {
-  claim if paper >= 0 { result >= 0 }
-  claim if every merge in merges { merge.kept < merge.absorbed } { result <= paper }
-
-  last = merges.last() else return paper
-  before = profile_after(merges[..merges.size - 1], paper)
-  if before == last.absorbed { last.kept } else { before }
-}
-
-pub spec fn are_together(merges: [Merge], a: Int, b: Int) -> Bool {
-  profile_after(merges, a) == profile_after(merges, b)
-}
-
-spec fn keeps_apart(marks: [Mark], merges: [Merge]) -> Bool {
-  every mark in marks {
-    if mark.verdict == :different { not are_together(merges, mark.a, mark.b) }
-  }
-}
-
-pub spec fn keeps_together(marks: [Mark], merges: [Merge]) -> Bool {
-  every mark in marks {
-    if mark.verdict == :same { are_together(merges, mark.a, mark.b) }
-  }
-}
-
-// `apart` marks two papers as different, yet any merges that follow the same-person marks join
-// them.
-pub spec fn is_clash(marks: [Mark], apart: Mark) -> Bool {
-  marks.has(apart) and apart.verdict == :different and every merges: List<Merge> {
-    if keeps_together(marks, merges) { are_together(merges, apart.a, apart.b) }
-  }
-}
-
-// The link runs between the profile of paper `a` and that of paper `b`.
-spec fn spans(merges: [Merge], link: MergeLink, a: Int, b: Int) -> Bool {
-  are_together(merges, link.a, a) and are_together(merges, link.b, b)
-    or are_together(merges, link.a, b) and are_together(merges, link.b, a)
-}
-
-spec fn is_permitted(marks: [Mark], merges: [Merge], link: MergeLink) -> Bool {
-  not are_together(merges, link.a, link.b) and every mark in marks {
-    if mark.verdict == :different { not spans(merges, link, mark.a, mark.b) }
-  }
-}
-
-spec fn is_scored_in(links: [Link], link: MergeLink) -> Bool {
-  link.score is some(score) and links.has(Link { a: link.a, b: link.b, score })
-}
-
-spec fn is_marked_in(marks: [Mark], link: MergeLink) -> Bool {
-  any mark in marks { mark.verdict == :same and link == marked(mark) }
-}
-
-// A mark outranks every score.
-spec fn is_at_least(link: MergeLink, points: Int) -> Bool {
-  if link.score is some(score) { score >= points }
-}
-
-spec fn is_best(links: [Link], marks: [Mark], earlier: [Merge], merge: Merge) -> Bool {
-  (a, b) = (profile_after(earlier, merge.link.a), profile_after(earlier, merge.link.b))
-  (is_marked_in(marks, merge.link) or is_scored_in(links, merge.link))
-    and merge.kept == min(a, b)
-    and merge.absorbed == max(a, b)
-    and is_permitted(marks, earlier, merge.link)
-    and (every at, mark in marks {
-      if mark.verdict == :same and not are_together(earlier, mark.a, mark.b) {
-        is_marked_in(marks[..at + 1], merge.link)
-      }
-    })
-    and every link in links {
-      if is_permitted(marks, earlier, scored(link)) { is_at_least(merge.link, link.score) }
-    }
-}
 
 // Makes every merge that the marks call for or permit. Fails with a Clash if they can't all hold.
 pub fn History.new(take links: Frozen<Links>, take marks: List<Mark>) -> History {
@@ -272,13 +172,6 @@ fn Grouping.merge(edit self, link: MergeLink, edit barriers: Barriers) {
   apply(merge, edit @profile_of, edit @members)
   barriers.merge(merge.kept, merge.absorbed)
   @merges.push(merge)
-}
-
-// `profile_of` gives each paper's profile after these merges.
-spec fn is_assignment(merges: [Merge], profile_of: [Size]) -> Bool {
-  every paper, profile in profile_of {
-    profile < profile_of.size and profile == profile_after(merges, paper)
-  }
 }
 
 // `members` has just the papers of each profile.
@@ -436,11 +329,6 @@ pub fn History.runner_up(self, step: Size) -> MergeLink? {
 
 fn rivals(barriers: Barriers, profile_of: [Size], winner: MergeLink, link: MergeLink) -> Bool {
   permits(barriers, profile_of, link) and not runs_between(profile_of, link, winner.a, winner.b)
-}
-
-// Another link between the winner's two profiles is the same merge, and so no rival.
-spec fn is_rival(marks: [Mark], earlier: [Merge], winner: MergeLink, link: MergeLink) -> Bool {
-  is_permitted(marks, earlier, link) and not spans(earlier, link, winner.a, winner.b)
 }
 
 // Returns the step whose merge put two different papers in one profile, or none if none does.

@@ -1,5 +1,5 @@
 import ./chain
-import ./papers
+import ./marks { Verdict }
 import ./model { Library, Sketch }
 import ./papers
 

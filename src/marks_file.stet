@@ -2,9 +2,10 @@
 import csv
 import io
 import unicode
-import ./history { Mark, Verdict, toggled }
+import ./history
 import ./ids { Named }
 import ./leftovers { next_filled_row }
+import ./marks { Mark, Verdict, toggled, toggling_repeats_no_mark }
 import ./papers { Paper }
 
 // A row of the file, with its ids as they're written. `mark` is none while one names no paper.
@@ -82,7 +83,7 @@ pub fn MarksFile.save_toggled(self, mark: Mark, papers: [Paper]) -> MarksFile {
   }
 
   prove in_force(entries) == toggled(in_force(@entries), mark)
-  proof history.toggling_repeats_no_mark(in_force(@entries), mark)
+  proof toggling_repeats_no_mark(in_force(@entries), mark)
   contents = format(entries)
   replace_contents(@path, @contents, contents)
   MarksFile { path: @path, contents, entries }

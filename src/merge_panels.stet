@@ -3,10 +3,10 @@ import extra/term_ui as ui
 import extra/tui { Run, Style }
 import ./app { App }
 import ./evidence
-import ./history { MergeLink }
 import ./id_line { Piece }
 import ./leftovers { on_one_line }
 import ./papers { Paper }
+import ./rules { MergeLink }
 import ./scene
 import ./styles
 

@@ -1,7 +1,8 @@
 // A slow, plain model of the merges, written from README.md. It scores sketches of papers by
 // itself, and calls none of the program's code, so that a slip there can't change it too.
-import ./history { Mark, MergeLink, Verdict }
 import ./links { Link }
+import ./marks { Mark, Verdict }
+import ./rules { MergeLink }
 
 // There are few choices for each field, so that chains and ties are common.
 type Choice = Int where 0 <= it <= 3

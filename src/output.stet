@@ -1,8 +1,9 @@
 // The CSV that gives every paper's final profile.
 import csv
 import io
-import ./history { History, are_together, profile_is_a_member }
+import ./history { History, profile_is_a_member }
 import ./papers { Paper }
+import ./rules { are_together }
 
 const header = "id,name,profile"
 const byte_order_mark = "\u{feff}"

@@ -1,6 +1,6 @@
 import system { FakeDisk, FakeStdout }
-import ./history { Mark, Verdict }
 import ./links { Links }
+import ./marks { Mark, Verdict }
 import ./model { Library, Sketch }
 
 with Fs, Disk, FileInfo, FileControl = FakeDisk.new(), Stdout = FakeStdout.new()

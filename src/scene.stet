@@ -1,6 +1,7 @@
 // What there is to see at one step. It's worked out when the step changes, and not for each frame.
-import ./history { History, Merge, MergeLink, are_together }
+import ./history { History }
 import ./links { Link }
+import ./rules { Merge, MergeLink, are_together }
 
 // Where a paper comes in its profile.
 pub type Place = alone | first | middle | last

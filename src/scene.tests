@@ -1,5 +1,5 @@
-import ./history { Verdict }
 import ./links { Links }
+import ./marks { Verdict }
 import ./model { Library, Sketch }
 import ./papers
 

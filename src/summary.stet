@@ -1,7 +1,8 @@
 // What's left on the terminal after the screen closes, so that the curator keeps her corrections.
 import printf
-import ./history { History, Verdict }
+import ./history { History }
 import ./leftovers { on_one_line }
+import ./marks { Verdict }
 import ./papers { Paper }
 
 // Lists the marks, and each final profile that holds a marked paper. Marks change no other profile.

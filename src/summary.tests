@@ -1,5 +1,5 @@
-import ./history { Mark, Verdict }
 import ./links { Links }
+import ./marks { Mark, Verdict }
 import ./model { Library, Sketch }
 
 fn summary_of(csv: Str, marks: [Mark]) -> List<Text> {
