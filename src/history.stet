@@ -2,7 +2,8 @@
 //
 // Step 0 has each paper in a profile of its own, and step n comes after the first n merges. A
 // profile is known by its first paper.
-import ./barriers { Barriers }
+import ./barriers { Barriers, are_barriers_of }
+import ./grouping { Grouping, each_alone, runs_between }
 import ./links { Link, Links }
 import ./marks { Clash, Mark }
 import ./rules {
@@ -36,7 +37,6 @@ pub fn History.new(take links: Frozen<Links>, take marks: List<Mark>) -> History
   claim if fails Clash { apart } { is_clash(marks, apart) }
 
   var grouping = Grouping.by_marks(links.paper_count, marks)
-  var barriers = barriers_of(marks, grouping.profile_of)
 
   // Profiles only grow, so a link that's refused once stays refused, and one pass is enough.
   for at, link in links.ranked {
@@ -47,172 +47,12 @@ pub fn History.new(take links: Frozen<Links>, take marks: List<Mark>) -> History
       not is_permitted(marks, grouping.merges, scored(links.ranked[done]))
     }
 
-    invariant are_barriers_of(barriers, marks, grouping.profile_of)
+    invariant are_barriers_of(grouping.barriers, marks, grouping.profile_of)
 
-    if permits(barriers, grouping.profile_of, scored(link)) {
-      grouping.merge(scored(link), edit barriers)
-    }
+    if grouping.permits(scored(link)) { grouping.merge(scored(link)) }
   }
 
   History { links, marks, merges: grouping.merges }
-}
-
-// Marks pile up from run to run, so a link is checked against these, and never against each mark.
-fn barriers_of(marks: [Mark], profile_of: [Size]) -> Barriers {
-  proved require every mark in marks {
-    mark.b < profile_of.size
-      and if mark.verdict == :different { profile_of[mark.a] != profile_of[mark.b] }
-  }
-
-  claim are_barriers_of(result, marks, profile_of)
-
-  var barriers = Barriers()
-  for at, mark in marks {
-    invariant are_barriers_of(barriers, marks[..at], profile_of)
-
-    if mark.verdict == :different { barriers.add(profile_of[mark.a], profile_of[mark.b]) }
-  }
-
-  barriers
-}
-
-// Two profiles are parted just if a mark of different people has a paper in each.
-spec fn are_barriers_of(barriers: Barriers, marks: [Mark], profile_of: [Size]) -> Bool {
-  (every mark in marks {
-    mark.b < profile_of.size
-      and if mark.verdict == :different { barriers.part(profile_of[mark.a], profile_of[mark.b]) }
-  })
-    and every a: Size {
-      every b: Size {
-        if barriers.part(a, b) {
-          any mark in marks {
-            mark.verdict == :different
-              and (profile_of[mark.a] == a and profile_of[mark.b] == b
-                or profile_of[mark.a] == b and profile_of[mark.b] == a)
-          }
-        }
-      }
-    }
-}
-
-// Returns a mark of different people whose papers same-person marks alone would join, if any.
-pub fn find_clash(paper_count: Size, marks: [Mark]) -> Mark? {
-  require marks.all(mark => mark.b < paper_count)
-  claim if result is some(apart) { is_clash(marks, apart) }
-
-  _ = Grouping.by_marks(paper_count, marks) catch Clash { apart } { return apart }
-  none
-}
-
-// The merges that have been made so far, and the profiles that they've led to.
-type Grouping { merges: List<Merge>, profile_of: List<Size>, members: List<List<Size>> }
-  claim is_assignment(@merges, @profile_of) and lists_members(@members, @profile_of)
-  claim every merge in @merges { merge.kept < merge.absorbed < @profile_of.size }
-
-// Merges along the same-person marks, oldest first.
-fn Grouping.by_marks(paper_count: Size, marks: [Mark]) -> Grouping {
-  proved require every mark in marks { mark.b < paper_count }
-  claim if fails Clash { apart } { is_clash(marks, apart) }
-  claim if succeeds {
-    result.profile_of.size == paper_count and keeps_together(marks, result.merges)
-  }
-
-  claim if succeeds {
-    every step in 0..=result.merges.size { keeps_apart(marks, result.merges[..step]) }
-  }
-
-  claim if succeeds {
-    every step, merge in result.merges {
-      merge.link.score is none and is_best([], marks, result.merges[..step], merge)
-    }
-  }
-
-  members: List<List<Size>> = List.filled_by(paper_count, paper => [paper])
-  var grouping = Grouping { merges: [], profile_of: each_alone(paper_count), members }
-  var barriers = barriers_of(marks, grouping.profile_of)
-  for at, mark in marks {
-    invariant grouping.profile_of.size == paper_count
-      and keeps_together(marks[..at], grouping.merges)
-    invariant every step in 0..=grouping.merges.size { keeps_apart(marks, grouping.merges[..step]) }
-    invariant every step, merge in grouping.merges {
-      merge.link.score is none and is_best([], marks, grouping.merges[..step], merge)
-    }
-
-    invariant are_barriers_of(barriers, marks, grouping.profile_of)
-
-    // The marks leave no choice about any of these merges.
-    invariant every others: List<Merge> {
-      if keeps_together(marks, others) {
-        every paper, profile in grouping.profile_of { are_together(others, paper, profile) }
-      }
-    }
-
-    if mark.verdict == :different or grouping.profile_of[mark.a] == grouping.profile_of[mark.b] {
-      continue
-    }
-
-    link = marked(mark)
-    if not permits(barriers, grouping.profile_of, link) {
-      apart = marks.first_where(other => blocks(other, grouping.profile_of, link))
-      fail Clash { apart: apart else panic("every barrier comes from a mark") }
-    }
-
-    grouping.merge(link, edit barriers)
-  }
-
-  grouping
-}
-
-fn Grouping.merge(edit self, link: MergeLink, edit barriers: Barriers) {
-  proved require link.a < @profile_of.size and link.b < @profile_of.size
-  proved require permits(barriers, @profile_of, link)
-
-  (a, b) = (@profile_of[link.a], @profile_of[link.b])
-  merge = Merge { link, kept: min(a, b), absorbed: max(a, b) }
-  apply(merge, edit @profile_of, edit @members)
-  barriers.merge(merge.kept, merge.absorbed)
-  @merges.push(merge)
-}
-
-// `members` has just the papers of each profile.
-spec fn lists_members(members: [List<Size>], profile_of: [Size]) -> Bool {
-  members.size == profile_of.size
-    and (every paper, profile in profile_of {
-      profile < members.size and members[profile].has(paper)
-    })
-    and every profile, papers in members {
-      every paper in papers { paper < profile_of.size and profile_of[paper] == profile }
-    }
-}
-
-// Visits only the papers that move, so that a merge costs no more in a large file than a small one.
-fn apply(merge: Merge, edit profile_of: List<Size>, edit members: List<List<Size>>) {
-  proved require merge.kept < merge.absorbed < members.size, lists_members(members, profile_of)
-  claim lists_members(members, profile_of)
-  claim profile_of.size == (old profile_of).size
-  claim every paper, before in old profile_of {
-    profile_of[paper] == if before == merge.absorbed { merge.kept } else { before }
-  }
-
-  moved = replace(edit members[merge.absorbed], [])
-  for paper in moved { profile_of[paper] = merge.kept }
-  members[merge.kept].extend(moved)
-}
-
-fn each_alone(paper_count: Size) -> List<Size> { List.filled_by(paper_count, paper => paper) }
-
-fn permits(barriers: Barriers, profile_of: [Size], link: MergeLink) -> Bool {
-  (a, b) = (profile_of[link.a], profile_of[link.b])
-  a != b and not barriers.part(a, b)
-}
-
-fn blocks(mark: Mark, profile_of: [Size], link: MergeLink) -> Bool {
-  mark.verdict == :different and runs_between(profile_of, link, mark.a, mark.b)
-}
-
-fn runs_between(profile_of: [Size], link: MergeLink, a: Size, b: Size) -> Bool {
-  ends = (profile_of[link.a], profile_of[link.b])
-  ends == (profile_of[a], profile_of[b]) or ends == (profile_of[b], profile_of[a])
 }
 
 // Returns each paper's profile at this step.
@@ -316,7 +156,7 @@ pub fn History.runner_up(self, step: Size) -> MergeLink? {
   }
 
   profile_of = @assignment_at(step - 1)
-  barriers = barriers_of(@marks, profile_of)
+  barriers = Barriers.of(@marks, profile_of)
   chosen = @merges[step - 1].link
   for mark in @marks {
     if mark.verdict == :same and rivals(barriers, profile_of, chosen, marked(mark)) {
@@ -328,7 +168,7 @@ pub fn History.runner_up(self, step: Size) -> MergeLink? {
 }
 
 fn rivals(barriers: Barriers, profile_of: [Size], winner: MergeLink, link: MergeLink) -> Bool {
-  permits(barriers, profile_of, link) and not runs_between(profile_of, link, winner.a, winner.b)
+  barriers.permits(profile_of, link) and not runs_between(profile_of, link, winner.a, winner.b)
 }
 
 // Returns the step whose merge put two different papers in one profile, or none if none does.

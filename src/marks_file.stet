@@ -2,7 +2,7 @@
 import csv
 import io
 import unicode
-import ./history
+import ./grouping { find_clash }
 import ./ids { Named }
 import ./leftovers { next_filled_row }
 import ./marks { Mark, Verdict, toggled, toggling_repeats_no_mark }
@@ -194,12 +194,12 @@ fn read_row(row: csv.Reader, index: ids.Index) -> (Entry, Named, Named) {
 // Fails at the first mark that the earlier ones would have refused. `lines` has each mark's line.
 fn refuse_clash(lines: Map<Mark, Size>, papers: [Paper]) {
   marks = lines.keys()
-  if history.find_clash(papers.size, marks) is none { return }
+  if find_clash(papers.size, marks) is none { return }
 
   // No later mark can mend a clash, so a binary search finds where it begins.
   at = List
     .filled_by(marks.size, last => last)
-    .partition_point(last => history.find_clash(papers.size, marks[..last + 1]) is none)
-  apart = history.find_clash(papers.size, marks[..at + 1]) else panic("the search found a clash")
+    .partition_point(last => find_clash(papers.size, marks[..last + 1]) is none)
+  apart = find_clash(papers.size, marks[..at + 1]) else panic("the search found a clash")
   fail BadLine { line: lines.values()[at], flaw: :clash(papers[apart.a].id, papers[apart.b].id) }
 }
