@@ -7,6 +7,7 @@ import ./links { Links }
 import ./marks { Clash, Mark, Verdict, toggled }
 import ./marks_file { MarksFile }
 import ./papers { Paper }
+import ./questions { joining_step }
 import ./rules { are_together, is_clash, keeps_together }
 import ./scene { Scene }
 
@@ -162,7 +163,7 @@ pub fn App.jump(edit self) {
     return
   }
 
-  if @history.joining_step(a, b) is some(step) {
+  if joining_step(@history.value, a, b) is some(step) {
     @go_to(step)
     is_scored = @history.merges[step - 1].link.score is not none
     hint = if is_scored { " It's the weakest link in their chain." } else { "" }
@@ -192,9 +193,9 @@ pub fn App.toggle_mark(edit self, verdict: Verdict) {
   mark = Mark { a: min(a, b), b: max(a, b), verdict }
   if @history.marks.has(mark) { return @remove_mark(mark) }
 
-  joined_before = @history.joining_step(a, b)
+  joined_before = joining_step(@history.value, a, b)
   if not @change_mark(mark) { return }
-  (outcome, hint) = match (joined_before, @history.joining_step(a, b)) {
+  (outcome, hint) = match (joined_before, joining_step(@history.value, a, b)) {
     (_, some(step)) => ("Merge {step} joins them.", " Press r to replay.")
     (some(step), none) => ("Merge {step} is undone.", " Press r to replay.")
     (none, none) => ("No merge joined them.", "")

@@ -2,6 +2,7 @@ import ./chain
 import ./marks { Verdict }
 import ./model { Library, Sketch }
 import ./papers
+import ./questions
 
 fn sample_history(marks: [Mark]) -> History {
   History(Frozen.of(Links.among(papers.read(papers.sample))), marks)
@@ -37,10 +38,11 @@ test "every step matches the plain model" (sketches: List<Sketch>, pairs: List<(
   expect history.merges.size == steps.size - 1
   for step, expected in steps {
     expect history.profiles_at(step) == expected.groups
-    expect history.blocked_links(step) == marks.map(mark => library.blocked_link(expected, mark))
+    expect questions.blocked_links(history, step)
+      == marks.map(mark => library.blocked_link(expected, mark))
     if step > 0 {
       expect history.merges[step - 1].link == expected.link
-      expect history.runner_up(step) == expected.runner_up
+      expect questions.runner_up(history, step) == expected.runner_up
     }
   }
 }
@@ -78,7 +80,7 @@ test "a chain's weakest link is the merge that joined its ends" (
 
 fn check_chain(history: History, from: Size, to: Size) {
   hops = chain.between(history, from, to)
-  joined = history.joining_step(from, to)
+  joined = questions.joining_step(history, from, to)
   for step in 0..=history.merges.size {
     is_together = history.profiles_at(step).any(profile => profile.has(from) and profile.has(to))
     expect is_together == (joined is some(first) and first <= step)

@@ -1,6 +1,7 @@
 // What there is to see at one step. It's worked out when the step changes, and not for each frame.
 import ./history { History }
 import ./links { Link }
+import ./questions
 import ./rules { Merge, MergeLink, are_together }
 
 // Where a paper comes in its profile.
@@ -22,11 +23,12 @@ pub data Scene {
 
 pub fn Scene.at(history: History, step: Size) -> Scene {
   require step <= history.merges.size
-  claim result.step == step and result.blocked_links == history.blocked_links(step)
+  claim result.step == step and result.blocked_links == questions.blocked_links(history, step)
   claim if step == 0 {
     result.merge is none and result.runner_up is none
   } else {
-    result.merge == history.merges[step - 1] and result.runner_up == history.runner_up(step)
+    result.merge == history.merges[step - 1]
+      and result.runner_up == questions.runner_up(history, step)
   }
 
   // Each paper has exactly one row.
@@ -47,8 +49,8 @@ pub fn Scene.at(history: History, step: Size) -> Scene {
   profile_before = history.assignment_at(max(step - 1, 0))
   profiles = history.profiles_at(step)
   rows = rows_of(profiles, profile_before, merge)
-  runner_up = if step == 0 { none } else { history.runner_up(step) }
-  blocked_links = history.blocked_links(step)
+  runner_up = if step == 0 { none } else { questions.runner_up(history, step) }
+  blocked_links = questions.blocked_links(history, step)
   Scene { step, profile_count: profiles.size, rows, merge, runner_up, blocked_links }
 }
 
