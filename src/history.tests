@@ -38,12 +38,10 @@ test "every step matches the plain model" (sketches: List<Sketch>, pairs: List<(
   expect history.merges.size == steps.size - 1
   for step, expected in steps {
     expect history.profiles_at(step) == expected.groups
-    expect questions.blocked_links(history, step)
-      == marks.map(mark => library.blocked_link(expected, mark))
-    if step > 0 {
-      expect history.merges[step - 1].link == expected.link
-      expect questions.runner_up(history, step) == expected.runner_up
-    }
+    if step > 0 { expect history.merges[step - 1].link == expected.link }
+    passed_over = questions.passed_over(history, step)
+    expect passed_over.runner_up == expected.runner_up
+    expect passed_over.blocked_links == marks.map(mark => library.blocked_link(expected, mark))
   }
 }
 

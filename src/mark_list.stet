@@ -27,7 +27,7 @@ fn mark_line(app: App, index: Size) {
     words(if mark.verdict == :same { " = " } else { " ≠ " }, styles.strong),
     id(app.id(mark.b), styles.strong),
   ]
-  link = app.scene.blocked_links[index] else return id_line.show(pair)
+  link = app.scene.passed_over.blocked_links[index] else return id_line.show(pair)
   blocked: List<Piece> = [
     filler(" blocks"),
     words(" "),

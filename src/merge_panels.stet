@@ -25,7 +25,7 @@ pub fn show(app: App) {
     )
   })
 
-  if app.scene.runner_up is some(link) {
+  if app.scene.passed_over.runner_up is some(link) {
     ui.panel(runner_up_title(merge.link, link), () => link_evidence(app, link))
   } else {
     ui.panel("Runner-up", () => ui.text("No other merge was permitted.", style: styles.muted))

@@ -1,8 +1,7 @@
 // What there is to see at one step. It's worked out when the step changes, and not for each frame.
 import ./history { History }
-import ./links { Link }
 import ./questions
-import ./rules { Merge, MergeLink, are_together }
+import ./rules { Merge, are_together }
 
 // Where a paper comes in its profile.
 pub type Place = alone | first | middle | last
@@ -17,19 +16,13 @@ pub data Scene {
   profile_count: Size,
   rows: List<Row>,  // a profile at a time
   merge: Merge?,    // the one that this step made, which is none at step 0
-  runner_up: MergeLink?,
-  blocked_links: List<Link?>,  // one for each mark
+  passed_over: questions.PassedOver,
 }
 
 pub fn Scene.at(history: History, step: Size) -> Scene {
   require step <= history.merges.size
-  claim result.step == step and result.blocked_links == questions.blocked_links(history, step)
-  claim if step == 0 {
-    result.merge is none and result.runner_up is none
-  } else {
-    result.merge == history.merges[step - 1]
-      and result.runner_up == questions.runner_up(history, step)
-  }
+  claim result.step == step and result.passed_over == questions.passed_over(history, step)
+  claim if step == 0 { result.merge is none } else { result.merge == history.merges[step - 1] }
 
   // Each paper has exactly one row.
   claim every paper in 0..history.links.paper_count {
@@ -49,9 +42,8 @@ pub fn Scene.at(history: History, step: Size) -> Scene {
   profile_before = history.assignment_at(max(step - 1, 0))
   profiles = history.profiles_at(step)
   rows = rows_of(profiles, profile_before, merge)
-  runner_up = if step == 0 { none } else { questions.runner_up(history, step) }
-  blocked_links = questions.blocked_links(history, step)
-  Scene { step, profile_count: profiles.size, rows, merge, runner_up, blocked_links }
+  passed_over = questions.passed_over(history, step)
+  Scene { step, profile_count: profiles.size, rows, merge, passed_over }
 }
 
 // No profile ends between these two rows.
