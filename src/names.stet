@@ -1,7 +1,8 @@
 // People's names, and how far two of them agree.
 import unicode
-import ./endings
-import ./spelling { words_of }
+import ./affixes
+import ./spelling
+import ./words { Word, words_of }
 
 // One given name, without any dot.
 pub type Given { pub readonly letters: Text, pub readonly is_initial: Bool }
@@ -47,7 +48,7 @@ pub fn Flaw.message(self) -> LogLine {
 // Reads "Wei Chen", "W. Chen" or "Chen, Wei", or fails with a Flaw.
 pub fn Name.read(text: Str) -> Name {
   written = unicode.trim(text)
-  (folded, suffix) = endings.set_aside(spelling.fold(written))
+  (folded, suffix) = affixes.set_aside(spelling.fold(written))
   if folded.is_empty() { fail Flaw.blank }
   (before_comma, after_comma) = folded.cut(',')
   words = words_of(before_comma)
@@ -55,29 +56,28 @@ pub fn Name.read(text: Str) -> Name {
   if spelling.is_placeholder(folded) { fail Flaw.placeholder }
   if after_comma is some(given) {
     if given.has(',') { fail Flaw.several_commas }
-    return from_parts(written, words.join(" ").replace(".", ""), words_of(given), suffix)
+    return from_parts(written, words.map(word => word.letters).join(" "), words_of(given), suffix)
   }
 
-  if is_all_initials(last_word) { fail Flaw.ends_in_initial }
-  from_parts(written, last_word.trim_suffix("."), words[..words.size - 1], suffix)
+  if last_word.is_all_initials() { fail Flaw.ends_in_initial }
+  from_parts(written, last_word.letters, words[..words.size - 1], suffix)
 }
 
 // The key runs names together, and initials together, but never the one with the other. So Wei Ming
 // is Weiming and J. P. is JP, but Paul A. isn't Paula. A word such as Min-A is all one name.
-fn from_parts(written: Str, surname: Str, given_words: [Str], take suffix: Text?) -> Name {
+fn from_parts(written: Str, surname: Str, given_words: [Word], take suffix: Text?) -> Name {
   var given = List<Given>(), key = "{surname},", was_initial = false
   for word in given_words {
     invariant unbroken(key.bytes) == unbroken(surname.bytes) + [','] + letters_of(given)
 
-    whole = word.replace("-", "")
-    if whole is "" | "." { continue }
-    if not given.is_empty() and is_initial(whole) != was_initial { key.push('-') }
-    was_initial = is_initial(whole)
-    for part in word.split('-') {
-      letters = part.trim_suffix(".")
-      if letters.is_empty() { continue }
-      given.push(Given { letters, is_initial: is_initial(part) })
-      key.add(letters)
+    parts = word.parts()
+    if parts.is_empty() { continue }
+    is_initial = word.is_initial()
+    if not given.is_empty() and is_initial != was_initial { key.push('-') }
+    was_initial = is_initial
+    for part in parts {
+      given.push(Given { letters: part.letters, is_initial: part.is_initial() })
+      key.add(part.letters)
     }
   }
 
@@ -117,7 +117,7 @@ pub fn agreement(a: Name, b: Name) -> Agreement {
 
   if a.surname != b.surname { return :conflicting }
   if a.suffix is some(x) and b.suffix is some(y) and x != y { return :conflicting }
-  if a.key == b.key and (a.given == b.given or a.given.size != b.given.size) {
+  if are_one_name(a, b) {
     is_in_full = a.suffix == b.suffix and a.is_spelled_out() and b.is_spelled_out()
     return if is_in_full { :same } else { :compatible }
   }
@@ -128,6 +128,13 @@ pub fn agreement(a: Name, b: Name) -> Agreement {
   }
 
   :compatible
+}
+
+// Names with one key have the same letters, and can differ only in where their given names break.
+// If one has fewer breaks, it's taken to have run some together, as Weiming does with Wei-Ming.
+// With as many breaks, the given names have to be equal, since Yun-A isn't Yu-Na.
+fn are_one_name(a: Name, b: Name) -> Bool {
+  a.key == b.key and (a.given == b.given or a.given.size != b.given.size)
 }
 
 // Two given names differ, and neither is the other's initial.
@@ -143,33 +150,4 @@ fn could_match(a: Given, b: Given) -> Bool {
   a.letters == b.letters
     or a.is_initial and b.letters.starts_with(a.letters)
     or b.is_initial and a.letters.starts_with(b.letters)
-}
-
-// As W and J-P are, but not Min-A.
-fn is_all_initials(word: Str) -> Bool {
-  parts = word.split('-').filter(part => part is not "" | ".")
-  not parts.is_empty() and parts.all(part => is_initial(part))
-}
-
-// Takes a word with any dot after it. A letter with no capital is an initial only with its dot,
-// since in Chinese one character can be a whole name.
-fn is_initial(word: Str) -> Bool {
-  letters = word.trim_suffix(".")
-
-  // This runs for every name that's read, and counting graphemes is slow.
-  if letters.is_ascii() { return letters.size == 1 and letters[0].is_letter() }
-  unicode.grapheme_count(letters) == 1
-    and (letters.chars.any(char => unicode.is_lower(char))
-      or word.ends_with(".") and is_lone_letter(letters))
-}
-
-// The first and last code point of each range.
-const accents: List<Int> = unicode.property_ranges("Diacritic") else panic("that's a property")
-
-// It may have accents, as ज़ has, but no vowel sign, as रा has.
-fn is_lone_letter(grapheme: Str) -> Bool {
-  chars = grapheme.char_list()
-  unicode.is_letter(chars[0]) and chars[1..].all(char => {
-    accents.chunks(2).any(range => range[0] <= Int(char) <= range[1])
-  })
 }

@@ -98,6 +98,11 @@ test "other given names and other surnames conflict" {
   expect compare("Al Chen", "A. L. Chen") == :compatible
 }
 
+test "the same letters are two names if they have as many breaks, in different places" {
+  expect compare("Yun-A Kim", "Yu-Na Kim") == :conflicting
+  expect compare("Yuna Kim", each("Yun-A Kim", "Yu-Na Kim")) == :same
+}
+
 type Letter = u8 where 'a' <= it <= 'z'
 type Letters = List<Letter> where 2 <= it.size <= 8
 

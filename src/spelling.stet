@@ -18,21 +18,6 @@ fn plain_punctuation(char: Char) -> Char {
   if char is '’' | '‘' | 'ʼ' { '\'' } else { char }
 }
 
-// The words of a name, so that W.Chen has two. Each keeps the dot after it, which may be all that
-// shows an initial.
-pub fn words_of(name: Str) -> List<Str> {
-  var words = List<Str>(), rest = name
-  loop {
-    (_, from_word) = unicode.split_prefix_where(rest, char => is_word_break(char))
-    (word, after) = unicode.split_prefix_where(from_word, char => not is_word_break(char))
-    if word.is_empty() { return words }
-    words.push(if after.starts_with(".") { from_word[..word.size + 1] } else { word })
-    rest = after
-  }
-}
-
-pub fn is_word_break(char: Char) -> Bool { char is '.' | ',' or char.is_space() }
-
 const placeholders: List<Text> = [
   "", "n/a", "n.a", "na", "none", "null", "unknown", "et al", "et. al", "others", "anonymous",
 ]

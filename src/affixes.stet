@@ -1,7 +1,7 @@
-// What a name may have at its ends that's neither its surname nor a given name: an author list's
-// "and", commas and footnote signs, a suffix, and "et al."
+// What a name may have around it that's neither its surname nor a given name. An author list's
+// "and" comes before it, and commas, footnote signs, a suffix and "et al." come after.
 import unicode
-import ./spelling { is_word_break, words_of }
+import ./words { cut_last_word, is_word_break, through_last_word, words_of }
 
 const suffixes: List<Text> = ["jr", "sr", "ii", "iii", "iv"]
 
@@ -38,19 +38,19 @@ fn without_bracketed_et_al(name: Str) -> Text? {
     (try trimmed.strip_suffix("]")).cut_last('[')
   }
 
-  if without_et_al(try inside) == "" { without_closing_comma(rest) } else { none }
+  if without_et_al(try inside) == "" { through_last_word(rest) } else { none }
 }
 
 fn without_et_al(name: Str) -> Text? {
   (before_last, last) = cut_last_word(name)
   (rest, second_last) = cut_last_word(before_last)
-  if second_last == "et" and last == "al" { without_closing_comma(rest) } else { none }
+  if second_last == "et" and last == "al" { through_last_word(rest) } else { none }
 }
 
 // A suffix needs two other words, since Ii is also a surname and JR a given name.
 fn cut_suffix(name: Str) -> (Text, Text)? {
   (rest, last) = cut_last_word(name)
-  if suffixes.has(last) and words_of(rest).size >= 2 { return (without_closing_comma(rest), last) }
+  if suffixes.has(last) and words_of(rest).size >= 2 { return (through_last_word(rest), last) }
 
   (before_comma, some(given)) = name.cut(',') else return none
   (surname, word) = cut_last_word(before_comma)
@@ -59,16 +59,4 @@ fn cut_suffix(name: Str) -> (Text, Text)? {
   }
 
   ("{surname},{given}", word)
-}
-
-// The word is empty if the text ends in a comma.
-fn cut_last_word(text: Str) -> (Str, Str) {
-  (trimmed, _) = unicode.split_suffix_where(text, char => char != ',' and is_word_break(char))
-  unicode.split_suffix_where(trimmed, char => not is_word_break(char))
-}
-
-// The last word keeps its dot.
-fn without_closing_comma(text: Str) -> Text {
-  (rest, after) = unicode.split_suffix_where(text, char => is_word_break(char))
-  if after.starts_with(".") and not rest.is_empty() { "{rest}." } else { rest }
 }
