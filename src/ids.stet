@@ -1,5 +1,4 @@
-// Which paper an id in the marks file names, however it's spelled.
-import ./papers { Paper }
+// The rules on ids: which spellings count as one, and which ids a file of records may have.
 
 // Sets aside the case of A to Z, and one leading prefix if anything follows it.
 pub fn key(id: Str) -> Text {
@@ -21,54 +20,56 @@ spec fn has_prefix(id: [u8], prefix: [u8]) -> Bool {
   id.size > prefix.size and id[..prefix.size] == prefix
 }
 
-// No two of the papers' ids count as one.
-pub spec fn are_distinct(papers: [Paper]) -> Bool {
-  every b, later in papers {
-    every a in 0..b { key(papers[a].id) != key(later.id) }
+// What the records' ids have to be.
+pub type Rule =
+  | as_written  // A paper may lack one, and two are alike only if they're written alike.
+  | for_marks   // Every paper has one, and no two have one key.
+
+// Two papers have the very same id, which neither rule allows.
+pub data Repeat { line: Size, id: Text }
+
+pub Repeat is Shown {
+  fn text(self) -> LogLine { "line {@line}: an earlier paper also has the id {@id}" }
+}
+
+// The records are sound, but a marks file couldn't name each of their papers.
+pub type UnfitForMarks = no_id(line: Size) | respelled(line: Size, Text, earlier: Text)
+
+pub UnfitForMarks is Shown {
+  fn text(self) -> LogLine {
+    match self {
+      :no_id(line) => "line {line}: --marks needs an id for every paper, since row numbers shift"
+      :respelled(line, id, earlier) =>
+        "line {line}: --marks can't tell the id {id} from an earlier paper's {earlier}"
+    }
   }
 }
 
-// Two ids count as one just if these are equal.
-pub type Named = paper(Size) | absent(key: Text)
+// The ids of the papers that have been read so far, each by the form in which it's compared.
+pub type Register { pub readonly rule: Rule, taken: Map<Text, Text> }
 
-pub type Index { by_key: Map<Text, Size> }
+pub fn Register.new(rule: Rule) -> Register { Register { rule, taken: Map() } }
 
-pub fn Index.new(papers: [Paper]) -> Index {
-  proved require are_distinct(papers)
-  claim every at, paper in papers { result.by_key.get(key(paper.id)) == at }
-  claim every wanted, at in result.by_key { at < papers.size and key(papers[at].id) == wanted }
-
-  var by_key = Map<Text, Size>()
-  for at, paper in papers { by_key[key(paper.id)] = at }
-
-  Index { by_key }
+// Returns the id of the next paper. If its cell is blank, that's the number of its row.
+pub fn Register.next_id(self, take cell: Text, line: Size) -> Text {
+  if not cell.is_empty() { return cell }
+  if @rule == :for_marks { fail UnfitForMarks.no_id(line) }
+  "#{@taken.size + 1}"
 }
 
-pub fn Index.find(self, id: Str) -> Named {
-  wanted = key(id)
-  if @by_key.get(wanted) is some(at) { :paper(at) } else { :absent(wanted) }
+pub spec fn Register.has(self, id: Str) -> Bool { @taken.has(@compared(id)) }
+
+// Fails if an earlier paper has this id.
+pub fn Register.add(edit self, id: Str, line: Size) {
+  compared = @compared(id)
+  if @taken.get(compared) is some(earlier) {
+    if earlier == id { fail Repeat { line, id } }
+    fail UnfitForMarks.respelled(line, id, earlier)
+  }
+
+  @taken[compared] = id
 }
 
-// An id names the paper that has its key, and never another.
-pub proof fn names_its_paper(papers: [Paper], id: Str) {
-  require are_distinct(papers)
-  claim if Index(papers).find(id) is :paper(at) {
-    at < papers.size and key(papers[at].id) == key(id)
-  }
-
-  claim every at, paper in papers {
-    if key(paper.id) == key(id) { Index(papers).find(id) == :paper(at) }
-  }
-
-  // The id that a new row is saved with is always read back.
-  claim if any paper in papers { paper.id == id } {
-    Index(papers).find(id) is :paper(at) and papers[at].id == id
-  }
-}
-
-// An export that only respells the ids changes nothing that an id names.
-pub proof fn respelling_is_ignored(before: [Paper], after: [Paper], id: Str) {
-  require before.size == after.size and are_distinct(before)
-  require every at, paper in before { key(after[at].id) == key(paper.id) }
-  claim Index(after).find(id) == Index(before).find(id)
+fn Register.compared(self, id: Str) -> Text {
+  if @rule == :for_marks { key(id) } else { id }
 }

@@ -1,6 +1,9 @@
+import ./id_index { Index }
+import ./papers
+
 fn index_of(ids: [Str]) -> Index {
   rows = ids.map(id => "{id},Roy,,,\n").join("")
-  Index(papers.read("id,name,coauthors,institution,year\n{rows}", needs_ids: true))
+  Index(papers.read("id,name,coauthors,institution,year\n{rows}", :for_marks))
 }
 
 fn names(id: Str, papers_id: Str) -> Bool { index_of([papers_id]).find(id) == :paper(0) }
@@ -55,6 +58,6 @@ test "each id names its own paper, and one that names none is known by its key" 
 test "two ids that count as one are refused just where marks are kept" {
   (first, second) = ("{each(prefixes)}ab", "{each(prefixes)}AB")
   records = "id,name,coauthors,institution,year\n{first},Roy,,,\nx,Roy,,,\n{second},Roy,,,\n"
-  expect papers.read(records, needs_ids: true) fails papers.Problem.respelled_id(4, second, first)
+  expect papers.read(records, :for_marks) fails UnfitForMarks.respelled(4, second, first)
   expect papers.read(records).map(paper => paper.id) == [first, "x", second]
 }

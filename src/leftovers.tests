@@ -1,5 +1,6 @@
 // What a spreadsheet leaves in a file makes no difference to what's read or shown.
 import system { FakeDisk }
+import ./ids
 import ./marks_file { MarksFile }
 import ./papers
 import ./screen { Screen, down, right }
@@ -24,8 +25,8 @@ fn with_rows(lines: [Str], rows: [EmptyRow], line_ending: Str) -> (Text, Text) {
   (filled.join(line_ending), blank.join(line_ending))
 }
 
-fn records_read(text: Str, needs_ids: Bool) -> Text {
-  found = papers.read(text, needs_ids) catch e { return "{e}" }
+fn records_read(text: Str, id_rule: ids.Rule) -> Text {
+  found = papers.read(text, id_rule) catch e { return "{e}" }
   found.map(paper => "{paper.id} {paper.author.written} {paper.title}").join("; ")
 }
 
@@ -33,8 +34,8 @@ test "in records, a row of commas and spaces is read as a blank line is" (rows: 
   last = each("b,Bo Li,,,,", ",Bo Li,,,,", "b,,,,,", ",,,,,x", "b,Bo Li", "a,Bo Li,,,,")
   lines: List<Str> = ["id,name,coauthors,institution,year,title", "a,Al Roy,,,,", last]
   (filled, blank) = with_rows(lines, rows, each("\n", "\r\n"))
-  for needs_ids in [false, true] {
-    expect records_read(filled, needs_ids) == records_read(blank, needs_ids)
+  for id_rule in ids.Rule.all {
+    expect records_read(filled, id_rule) == records_read(blank, id_rule)
   }
 }
 

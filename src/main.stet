@@ -8,6 +8,7 @@ import screen_io { ScreenIo }
 import terminal
 import extra/term_ui as ui
 import ./app { App }
+import ./ids { UnfitForMarks }
 import ./marks_file { BadLine, MarksFile }
 import ./output
 import ./papers { Paper }
@@ -50,12 +51,12 @@ fn run_on_screen(edit app: App) -> ui.Ending {
 }
 
 // A reason not to start, which names its file.
-type Refusal = bad_records(Text, papers.Problem) | bad_marks(Text, BadLine) | one_file(Text, Text)
+type Refusal = unfit_ids(Text, UnfitForMarks) | bad_marks(Text, BadLine) | one_file(Text, Text)
 
 Refusal is Shown {
   fn text(self) -> LogLine {
     match self {
-      :bad_records(file, problem) => "{file}: {problem}"
+      :unfit_ids(file, unfit) => "{file}: {unfit}"
       :bad_marks(file, bad_line) => "{file}: {bad_line}"
       :one_file(first, second) => "{first} and {second} are one file, so name another"
     }
@@ -63,14 +64,13 @@ Refusal is Shown {
 }
 
 fn load(options: Options) -> List<Paper> {
-  needs_ids = options.marks is not none
-  file = options.file else return papers.read(papers.sample, needs_ids)
-  papers.read(io.read_text(file.path()), needs_ids) catch papers.Problem(problem) {
-    if problem is :no_id(_) | :respelled_id(_, _, _) {
-      fail Refusal.bad_records(file.text(), problem)
-    }
+  id_rule: ids.Rule = if options.marks is none { :as_written } else { :for_marks }
+  file = options.file else return papers.read(papers.sample, id_rule)
 
-    fail problem
+  // A message that speaks of --marks names the records' file, or its line would be taken for one of
+  // the marks file's.
+  papers.read(io.read_text(file.path()), id_rule) catch UnfitForMarks(unfit) {
+    fail Refusal.unfit_ids(file.text(), unfit)
   }
 }
 

@@ -3,10 +3,10 @@ import csv
 import io
 import unicode
 import ./grouping { find_clash }
-import ./ids { Named }
+import ./id_index { Index, Named }
 import ./leftovers { next_filled_row }
 import ./marks { Mark, Verdict, toggled, toggling_repeats_no_mark }
-import ./papers { Paper }
+import ./papers { Paper, have_distinct_ids }
 
 // A row of the file, with its ids as they're written. `mark` is none while one names no paper.
 pub data Entry { a: Text, b: Text, verdict: Verdict, mark: Mark? }
@@ -53,7 +53,7 @@ const header = "a,b,mark\n"
 
 // A missing file has no marks. This writes nothing.
 pub fn MarksFile.open(path: Path, papers: [Paper]) -> MarksFile {
-  proved require ids.are_distinct(papers)
+  proved require have_distinct_ids(papers)
 
   contents = io.read(path) catch io.Error { reason: :missing, .. } { copy header.bytes }
   entries = parse(contents, papers) catch csv.ParseError { line, kind } {
@@ -133,7 +133,7 @@ fn put_back(path: Path, before: [u8], after: [u8]) {
 }
 
 fn parse(contents: [u8], papers: [Paper]) -> List<Entry> {
-  proved require ids.are_distinct(papers)
+  proved require have_distinct_ids(papers)
   claim if succeeds {
     every mark in in_force(result) { in_force(result).count_of(mark) == 1 }
   }
@@ -145,7 +145,7 @@ fn parse(contents: [u8], papers: [Paper]) -> List<Entry> {
     fail BadLine { line: reader.line, flaw: :bad_header }
   }
 
-  index = ids.Index(papers)
+  index = Index(papers)
   var entries = List<Entry>(), seen = Set<(Named, Named, Verdict)>(), lines = Map<Mark, Size>()
   while next_filled_row(edit reader) {
     invariant every mark: Mark {
@@ -176,7 +176,7 @@ fn first_line_not_utf8(contents: [u8]) -> Size {
 fn cells(row: csv.Reader) -> List<Text> { row.row.map(cell => "{unicode.trim(cell)}") }
 
 // Returns the row, and what each of its ids names.
-fn read_row(row: csv.Reader, index: ids.Index) -> (Entry, Named, Named) {
+fn read_row(row: csv.Reader, index: Index) -> (Entry, Named, Named) {
   line = row.line
   [a, b, word] = cells(row) else fail BadLine { line, flaw: :not_csv(:wrong_cell_count) }
   if a.is_empty() or b.is_empty() { fail BadLine { line, flaw: :blank_id } }

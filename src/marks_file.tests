@@ -143,7 +143,7 @@ fn export_of(database: [Spelling], is_present: [Bool]) -> List<Paper> {
     if is_present[at] { records.add("{id.text()},Roy,,,\n") }
   }
 
-  papers.read(records, needs_ids: true)
+  papers.read(records, :for_marks)
 }
 
 // One run, which opens some of the papers, and marks or unmarks two of those.

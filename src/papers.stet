@@ -31,6 +31,13 @@ spec fn are_other_people(coauthors: Map<Text, Text>, author: Name) -> Bool {
   }
 }
 
+// No two of the papers' ids count as one.
+pub spec fn have_distinct_ids(papers: [Paper]) -> Bool {
+  every b, later in papers {
+    every a in 0..b { ids.key(papers[a].id) != ids.key(later.id) }
+  }
+}
+
 // Whether the id, name, institution or title contains this text, however it was typed.
 pub fn Paper.mentions(self, text: Str) -> Bool {
   wanted = spelling.fold(text)
@@ -43,9 +50,6 @@ pub type Problem =
   | no_papers
   | bad_name(line: Size, Text, Flaw)
   | bad_year(line: Size, Text)
-  | no_id(line: Size)
-  | repeated_id(line: Size, Text)
-  | respelled_id(line: Size, Text, earlier: Text)
 
 pub Problem is Shown {
   fn text(self) -> LogLine {
@@ -54,10 +58,6 @@ pub Problem is Shown {
       :no_papers => "there are no papers"
       :bad_name(line, name, flaw) => "line {line}: the name {name} {flaw.message()}"
       :bad_year(line, year) => "line {line}: the year {year} isn't a number from 0 to 9999"
-      :no_id(line) => "line {line}: --marks needs an id for every paper, since row numbers shift"
-      :repeated_id(line, id) => "line {line}: an earlier paper also has the id {id}"
-      :respelled_id(line, id, earlier) =>
-        "line {line}: --marks can't tell the id {id} from an earlier paper's {earlier}"
     }
   }
 }
@@ -67,33 +67,25 @@ pub const sample: Str = embed "sample.csv"
 
 const required_columns = ["name", "coauthors", "institution", "year"]
 
-pub fn read(text: Str, needs_ids: Bool = false) -> List<Paper> {
+pub fn read(text: Str, id_rule: ids.Rule = :as_written) -> List<Paper> {
   // A marks file can tell every two papers apart, whichever of them a later export lacks.
-  claim if succeeds and needs_ids { ids.are_distinct(result) }
+  claim if succeeds and id_rule == :for_marks { have_distinct_ids(result) }
 
   // A named reader would refuse an empty row of the wrong length, or take one for the header.
   var reader = csv.reader(text, ',')
   columns = read_header(edit reader)
-  var papers = List<Paper>(), seen = Map<Text, Text>()
+  var papers = List<Paper>(), register = ids.Register(id_rule)
   while next_filled_row(edit reader) {
-    invariant if needs_ids {
-      ids.are_distinct(papers) and every earlier in papers { seen.has(ids.key(earlier.id)) }
-    }
+    invariant register.rule == id_rule and every earlier in papers { register.has(earlier.id) }
+    invariant if id_rule == :for_marks { have_distinct_ids(papers) }
 
     if reader.row.size != columns.size {
       fail csv.ParseError { line: reader.line, kind: :wrong_cell_count }
     }
 
     row = Row { line: reader.line, columns, cells: reader.row }
-    if needs_ids and cell(row, "id").is_empty() { fail Problem.no_id(row.line) }
-    paper = read_row(row, default_id: "#{papers.size + 1}")
-    key = if needs_ids { ids.key(paper.id) } else { paper.id }
-    if seen.get(key) is some(earlier) {
-      if earlier == paper.id { fail Problem.repeated_id(row.line, paper.id) }
-      fail Problem.respelled_id(row.line, paper.id, earlier)
-    }
-
-    seen[key] = paper.id
+    paper = read_row(row, id: register.next_id(cell(row, "id"), row.line))
+    register.add(paper.id, row.line)
     papers.push(paper)
   }
 
@@ -118,11 +110,11 @@ fn read_header(edit reader: csv.Reader) -> List<Text> {
 
 type Row { line: Size, columns: [Text], cells: [Text] }
 
-fn read_row(row: Row, default_id: Str) -> Paper {
-  (id, name) = (cell(row, "id"), cell(row, "name"))
+fn read_row(row: Row, take id: Text) -> Paper {
+  name = cell(row, "name")
   author = Name.read(name) catch flaw { fail Problem.bad_name(row.line, name, flaw) }
   Paper {
-    id: if id.is_empty() { default_id } else { id },
+    id,
     coauthors: read_coauthors(row, author),
     author,
     institution: read_institution(cell(row, "institution")),

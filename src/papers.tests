@@ -47,15 +47,15 @@ test "a bad record is refused with its line" {
   expect read("{header}Chen,.,,2001\n") fails Problem.bad_name(2, ".", :no_surname)
   year = each("soon", "-1", "10000", "99999999999999999999")
   expect read("{header}Chen,,,{year}\n") fails Problem.bad_year(2, year)
-  expect read("id,{header}a,Chen,,,\na,Roy,,,\n") fails Problem.repeated_id(3, "a")
+  expect read("id,{header}a,Chen,,,\na,Roy,,,\n") fails ids.Repeat { line: 3, id: "a" }
   expect read("{header}Chen,,\n") fails csv.ParseError { line: 2, kind: :wrong_cell_count }
 }
 
 test "the first fault is reported, and in a row that's a missing id, its cells and then a repeat" {
   start = "id,{header}a,Chen,,,\n"
-  expect read("{start},,,,soon\n", needs_ids: true) fails Problem.no_id(3)
-  expect read("{start}{each("a", "A")},Roy,,,soon\n", needs_ids: true) fails Problem.bad_year(3, _)
-  expect read("{start}A,Roy,,,\nb,,,,\n", needs_ids: true) fails Problem.respelled_id(3, "A", "a")
+  expect read("{start},,,,soon\n", :for_marks) fails ids.UnfitForMarks.no_id(3)
+  expect read("{start}{each("a", "A")},Roy,,,soon\n", :for_marks) fails Problem.bad_year(3, _)
+  expect read("{start}A,Roy,,,\nb,,,,\n", :for_marks) fails ids.UnfitForMarks.respelled(3, "A", "a")
 }
 
 test "a file needs its columns and a paper" {
