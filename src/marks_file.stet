@@ -1,9 +1,11 @@
 // The CSV that keeps the curator's marks between runs, oldest first.
 import csv
 import io
+import system
 import unicode
 import ./grouping { find_clash }
-import ./id_index { Index, Named }
+import ./id_index { Index }
+import ./ids
 import ./leftovers { next_filled_row }
 import ./marks { Mark, Verdict, toggled, toggling_repeats_no_mark }
 import ./papers { Paper, have_distinct_ids }
@@ -25,6 +27,8 @@ pub fn MarksFile.marks(self) -> List<Mark> { @entries.filter_map(entry => entry.
 
 pub fn MarksFile.waiting_count(self) -> Size { @entries.count(entry => entry.mark is none) }
 
+const header_row = "a,b,mark"
+
 pub type Flaw =
   | not_csv(csv.ErrorKind)
   | bad_header
@@ -39,7 +43,7 @@ pub BadLine is Shown {
   fn text(self) -> LogLine {
     match @flaw {
       :not_csv(kind) => "line {@line}: {kind.message()}"
-      :bad_header => "line {@line}: the header isn't a,b,mark"
+      :bad_header => "line {@line}: the header isn't {system.unquoted_line(header_row)}"
       :blank_id => "line {@line}: a mark needs two ids"
       :bad_verdict => "line {@line}: a mark is either same or different"
       :paired_with_itself(id) => "line {@line}: {id} is paired with itself"
@@ -49,13 +53,11 @@ pub BadLine is Shown {
   }
 }
 
-const header = "a,b,mark\n"
-
 // A missing file has no marks. This writes nothing.
 pub fn MarksFile.open(path: Path, papers: [Paper]) -> MarksFile {
   proved require have_distinct_ids(papers)
 
-  contents = io.read(path) catch io.Error { reason: :missing, .. } { copy header.bytes }
+  contents = io.read(path) catch io.Error { reason: :missing, .. } { format([]) }
   entries = parse(contents, papers) catch csv.ParseError { line, kind } {
     fail BadLine { line, flaw: :not_csv(kind) }
   }
@@ -97,7 +99,7 @@ proof fn drops_just_that_mark(entries: [Entry], mark: Mark) {
 }
 
 fn format(entries: [Entry]) -> List<u8> {
-  var text = "{header}"
+  var text = "{header_row}\n"
   for entry in entries {
     csv.add_exact_row(edit text, [entry.a, entry.b, entry.verdict.name], ',', :lf)
   }
@@ -141,30 +143,35 @@ fn parse(contents: [u8], papers: [Paper]) -> List<Entry> {
   text = contents.utf8()
     else fail BadLine { line: first_line_not_utf8(contents), flaw: :not_csv(:invalid_utf8) }
   var reader = csv.reader(text, ',')
-  if not next_filled_row(edit reader) or cells(reader) is not ["a", "b", "mark"] {
+  columns = header_row.split(',').map(column => copy column)
+  if not next_filled_row(edit reader) or cells(reader) != columns {
     fail BadLine { line: reader.line, flaw: :bad_header }
   }
 
   index = Index(papers)
-  var entries = List<Entry>(), seen = Set<(Named, Named, Verdict)>(), lines = Map<Mark, Size>()
+  var entries = List<Entry>(), seen = Set<Meaning>(), lines_in_force = List<Size>()
   while next_filled_row(edit reader) {
     invariant every mark: Mark {
-      in_force(entries).count_of(mark) == if lines.has(mark) { 1 } else { 0 }
+      in_force(entries).count_of(mark) == if seen.has(:in_force(mark)) { 1 } else { 0 }
     }
 
-    (entry, a, b) = read_row(reader, index)
-    if entry.mark is some(mark) {
-      if lines.has(mark) { continue }
-      lines[mark] = reader.line
-    } else if seen.has((b, a, entry.verdict)) or not seen.add((a, b, entry.verdict)) {
-      continue
-    }
-
+    entry = read_row(reader, index)
+    if not seen.add(meaning_of(entry)) { continue }
+    if entry.mark is not none { lines_in_force.push(reader.line) }
     entries.push(entry)
   }
 
-  refuse_clash(lines, papers)
+  refuse_clash(entries.filter_map(entry => entry.mark), lines_in_force, papers)
   entries
+}
+
+// What a row says, however its ids are spelled or ordered. A row that says it again is a repeat.
+type Meaning = in_force(Mark) | waiting(Text, Text, Verdict)
+
+fn meaning_of(entry: Entry) -> Meaning {
+  if entry.mark is some(mark) { return :in_force(mark) }
+  (a, b) = (ids.key(entry.a), ids.key(entry.b))
+  if a < b { :waiting(a, b, entry.verdict) } else { :waiting(b, a, entry.verdict) }
 }
 
 fn first_line_not_utf8(contents: [u8]) -> Size {
@@ -175,8 +182,7 @@ fn first_line_not_utf8(contents: [u8]) -> Size {
 // No paper's id has spaces around it, so with those a mark would wait forever.
 fn cells(row: csv.Reader) -> List<Text> { row.row.map(cell => "{unicode.trim(cell)}") }
 
-// Returns the row, and what each of its ids names.
-fn read_row(row: csv.Reader, index: Index) -> (Entry, Named, Named) {
+fn read_row(row: csv.Reader, index: Index) -> Entry {
   line = row.line
   [a, b, word] = cells(row) else fail BadLine { line, flaw: :not_csv(:wrong_cell_count) }
   if a.is_empty() or b.is_empty() { fail BadLine { line, flaw: :blank_id } }
@@ -188,12 +194,11 @@ fn read_row(row: csv.Reader, index: Index) -> (Entry, Named, Named) {
     else => none
   }
 
-  (Entry { a, b, verdict, mark }, first, second)
+  Entry { a, b, verdict, mark }
 }
 
 // Fails at the first mark that the earlier ones would have refused. `lines` has each mark's line.
-fn refuse_clash(lines: Map<Mark, Size>, papers: [Paper]) {
-  marks = lines.keys()
+fn refuse_clash(marks: [Mark], lines: [Size], papers: [Paper]) {
   if find_clash(papers.size, marks) is none { return }
 
   // No later mark can mend a clash, so a binary search finds where it begins.
@@ -201,5 +206,5 @@ fn refuse_clash(lines: Map<Mark, Size>, papers: [Paper]) {
     .filled_by(marks.size, last => last)
     .partition_point(last => find_clash(papers.size, marks[..last + 1]) is none)
   apart = find_clash(papers.size, marks[..at + 1]) else panic("the search found a clash")
-  fail BadLine { line: lines.values()[at], flaw: :clash(papers[apart.a].id, papers[apart.b].id) }
+  fail BadLine { line: lines[at], flaw: :clash(papers[apart.a].id, papers[apart.b].id) }
 }

@@ -3,6 +3,8 @@ import ./model
 
 with Fs, Disk, FileInfo, FileControl = FakeDisk.new()
 
+const header = "a,b,mark\n"
+
 fn opened(contents: [u8], records: Str = papers.sample) -> MarksFile {
   run_as_written()
   Fs.files["m.csv"] = copy contents
@@ -44,7 +46,7 @@ test "a file that a spreadsheet or a person wrote is read" {
 }
 
 test "a bad header is refused" {
-  expect refusal(each("", "a,b\n", "b,a,mark\n", "a,b,mark,note\n", "P01,P02,same\n"))
+  expect refusal(each("", "a,b\n", "b,a,mark\n", "a,b,mark,note\n", `"a,b",mark`, "P01,P02,same\n"))
     == "line 1: the header isn't a,b,mark"
 }
 
