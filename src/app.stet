@@ -1,6 +1,7 @@
 // The curator's session, and what she can do in it. This module knows nothing about the screen.
 import io
 import unicode
+import ./cell { Cell }
 import ./chain { Hop }
 import ./history { History }
 import ./links { Links }
@@ -110,8 +111,8 @@ pub fn App.step_back(edit self) {
 // Selects the paper whose id is the query, so that P1 doesn't find P10, or else the next match.
 pub fn App.find(edit self) {
   id = unicode.trim(@query)
-  found = @papers.value.find_where(paper => paper.id == id)
-    else @papers.value.find_where(paper => unicode.equals_no_case(paper.id, id))
+  found = @papers.value.find_where(paper => paper.id.exact == id)
+    else @papers.value.find_where(paper => unicode.equals_no_case(paper.id.exact, id))
   if found is some(paper) { @selected_row = @scene.row_of(paper) } else { @find_next() }
 }
 
@@ -313,4 +314,4 @@ pub fn App.interrupt(edit self) {
   @notice = Notice {}
 }
 
-pub fn App.id(self, paper: Size) -> Str { @papers.value[paper].id }
+pub fn App.id(self, paper: Size) -> read Cell { @papers.value[paper].id }

@@ -1,4 +1,5 @@
 // What two papers have in common, and how many points that's worth.
+import ./cell { Cell }
 import ./names { Agreement }
 import ./papers { Paper }
 
@@ -26,7 +27,7 @@ pub fn between(a: Paper, b: Paper) -> Evidence {
 }
 
 // Returns the names that `between` counts, as the first paper has them.
-pub fn shared_coauthors(a: Paper, b: Paper) -> List<Text> {
+pub fn shared_coauthors(a: Paper, b: Paper) -> List<Cell> {
   a.coauthors.filter((key, _) => b.coauthors.has(key)).values()
 }
 

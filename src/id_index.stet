@@ -9,11 +9,13 @@ pub type Index { by_key: Map<Text, Size> }
 
 pub fn Index.new(papers: [Paper]) -> Index {
   proved require have_distinct_ids(papers)
-  claim every at, paper in papers { result.by_key.get(key(paper.id)) == at }
-  claim every wanted, at in result.by_key { at < papers.size and key(papers[at].id) == wanted }
+  claim every at, paper in papers { result.by_key.get(key(paper.id.exact)) == at }
+  claim every wanted, at in result.by_key {
+    at < papers.size and key(papers[at].id.exact) == wanted
+  }
 
   var by_key = Map<Text, Size>()
-  for at, paper in papers { by_key[key(paper.id)] = at }
+  for at, paper in papers { by_key[key(paper.id.exact)] = at }
 
   Index { by_key }
 }
@@ -27,22 +29,22 @@ pub fn Index.find(self, id: Str) -> Named {
 pub proof fn names_its_paper(papers: [Paper], id: Str) {
   require have_distinct_ids(papers)
   claim if Index(papers).find(id) is :paper(at) {
-    at < papers.size and key(papers[at].id) == key(id)
+    at < papers.size and key(papers[at].id.exact) == key(id)
   }
 
   claim every at, paper in papers {
-    if key(paper.id) == key(id) { Index(papers).find(id) == :paper(at) }
+    if key(paper.id.exact) == key(id) { Index(papers).find(id) == :paper(at) }
   }
 
   // The id that a new row is saved with is always read back.
-  claim if any paper in papers { paper.id == id } {
-    Index(papers).find(id) is :paper(at) and papers[at].id == id
+  claim if any paper in papers { paper.id.exact == id } {
+    Index(papers).find(id) is :paper(at) and papers[at].id.exact == id
   }
 }
 
 // An export that only respells the ids changes nothing that an id names.
 pub proof fn respelling_is_ignored(before: [Paper], after: [Paper], id: Str) {
   require before.size == after.size and have_distinct_ids(before)
-  require every at, paper in before { key(after[at].id) == key(paper.id) }
+  require every at, paper in before { key(after[at].id.exact) == key(paper.id.exact) }
   claim Index(after).find(id) == Index(before).find(id)
 }

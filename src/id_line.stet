@@ -2,7 +2,7 @@
 import unicode
 import extra/term_ui as ui
 import extra/tui { Run, Style }
-import ./leftovers { on_one_line }
+import ./cell { Cell }
 import ./styles
 
 // An id is never cut down to fewer characters than this.
@@ -21,8 +21,8 @@ pub fn filler(text: Str, style: Style = styles.plain) -> Piece {
   Piece { ..words(text, style), is_filler: true }
 }
 
-pub fn id(text: Str, style: Style = styles.plain) -> Piece {
-  whole = words(printable(text), style)
+pub fn id(cell: Cell, style: Style = styles.plain) -> Piece {
+  whole = words(printable(cell), style)
   shortest = "…{last_characters(whole.run.text, min_characters)}"
   Piece { ..whole, min_width: min(whole.width, unicode.display_width(shortest)) }
 }
@@ -38,10 +38,11 @@ fn last_characters(text: Str, count: Size) -> Str {
 
 // A control character has no width, but the screen draws something for it, which has to be
 // measured.
-fn printable(text: Str) -> Text {
+fn printable(cell: Cell) -> Text {
+  text = "{cell}"
   if not text.chars.any(char => char.is_unsafe_to_print()) { return text }
   var shown = ""
-  for char in on_one_line(text).chars {
+  for char in text.chars {
     is_control = char.is_unsafe_to_print() and not unicode.is_default_ignorable(char)
     shown.push_char(if char == '\t' { ' ' } else if is_control { '?' } else { char })
   }
@@ -50,7 +51,9 @@ fn printable(text: Str) -> Text {
 }
 
 // Returns an id whole if it fits in these columns, and otherwise its end after "…".
-pub fn shorten(text: Str, columns: Int) -> Text { unicode.truncate_start(printable(text), columns) }
+pub fn shorten(cell: Cell, columns: Int) -> Text {
+  unicode.truncate_start(printable(cell), columns)
+}
 
 pub fn show(pieces: [Piece]) {
   ui.with_size(height: :fixed(1), (width, _) => ui.styled_text(fit(pieces, width), wraps: false))

@@ -59,5 +59,5 @@ test "two ids that count as one are refused just where marks are kept" {
   (first, second) = ("{each(prefixes)}ab", "{each(prefixes)}AB")
   records = "id,name,coauthors,institution,year\n{first},Roy,,,\nx,Roy,,,\n{second},Roy,,,\n"
   expect papers.read(records, :for_marks) fails UnfitForMarks.respelled(4, second, first)
-  expect papers.read(records).map(paper => paper.id) == [first, "x", second]
+  expect papers.read(records).map(paper => paper.id.exact) == [first, "x", second]
 }

@@ -3,10 +3,10 @@ import csv
 import io
 import system
 import unicode
+import ./csv_rows { next_filled_row }
 import ./grouping { find_clash }
 import ./id_index { Index }
 import ./ids
-import ./leftovers { next_filled_row }
 import ./marks { Mark, Verdict, toggled, toggling_repeats_no_mark }
 import ./papers { Paper, have_distinct_ids }
 
@@ -81,7 +81,12 @@ pub fn MarksFile.save_toggled(self, mark: Mark, papers: [Paper]) -> MarksFile {
   var entries = @entries.filter(entry => entry.mark != mark)
   proof drops_just_that_mark(@entries, mark)
   if not @marks().has(mark) {
-    entries.push(Entry { a: papers[mark.a].id, b: papers[mark.b].id, verdict: mark.verdict, mark })
+    entries.push(Entry {
+      a: papers[mark.a].id.exact,
+      b: papers[mark.b].id.exact,
+      verdict: mark.verdict,
+      mark,
+    })
   }
 
   prove in_force(entries) == toggled(in_force(@entries), mark)
@@ -206,5 +211,5 @@ fn refuse_clash(marks: [Mark], lines: [Size], papers: [Paper]) {
     .filled_by(marks.size, last => last)
     .partition_point(last => find_clash(papers.size, marks[..last + 1]) is none)
   apart = find_clash(papers.size, marks[..at + 1]) else panic("the search found a clash")
-  fail BadLine { line: lines[at], flaw: :clash(papers[apart.a].id, papers[apart.b].id) }
+  fail BadLine { line: lines[at], flaw: :clash(papers[apart.a].id.exact, papers[apart.b].id.exact) }
 }

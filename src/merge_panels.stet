@@ -4,7 +4,6 @@ import extra/tui { Run, Style }
 import ./app { App }
 import ./evidence
 import ./id_line { Piece }
-import ./leftovers { on_one_line }
 import ./papers { Paper }
 import ./rules { MergeLink }
 import ./scene
@@ -62,7 +61,7 @@ fn link_evidence(app: App, link: MergeLink) {
   score = link.score else {
     ui.label("Your mark: the same person", style: styles.accent)
     id_line.show([id_line.filler("links ")] + pair)
-    return ui.label(on_one_line(names_text(a, b)))
+    return ui.label(names_text(a, b))
   }
 
   found = evidence.between(a, b)
@@ -81,19 +80,16 @@ fn id_of(app: App, paper: Size) -> Piece {
 
 fn points_line(points: Int, reason: Str) {
   style = if points == 0 { styles.muted } else { styles.plain }
-  ui.label("{"+{points}".pad_start(3)} {on_one_line(reason)}", style: style)
+  ui.label("{"+{points}".pad_start(3)} {reason}", style: style)
 }
 
 fn names_text(a: Paper, b: Paper) -> Text {
-  if on_one_line(a.author.written) == on_one_line(b.author.written) {
-    return "both by {a.author.written}"
-  }
-
-  "by {a.author.written} and {b.author.written}"
+  (first, second) = ("{a.author.written}", "{b.author.written}")
+  if first == second { "both by {first}" } else { "by {first} and {second}" }
 }
 
 fn coauthors_text(a: Paper, b: Paper) -> Text {
-  shared = evidence.shared_coauthors(a, b)
+  shared = evidence.shared_coauthors(a, b).map(name => "{name}")
   if shared.is_empty() { "no coauthor in common" } else { "with {shared.join("; ")}" }
 }
 

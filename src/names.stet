@@ -1,6 +1,7 @@
 // People's names, and how far two of them agree.
 import unicode
 import ./affixes
+import ./cell { Cell }
 import ./spelling
 import ./words { Word, words_of }
 
@@ -12,7 +13,7 @@ pub type Given { pub readonly letters: Text, pub readonly is_initial: Bool }
 
 // All but `written` are in a form that ignores case, dots and spacing.
 pub type Name {
-  pub readonly written: Text,
+  pub readonly written: Cell,
   pub readonly surname: Text,
   pub readonly given: List<Given>,
   pub readonly suffix: Text?,  // such as "jr"
@@ -81,7 +82,7 @@ fn from_parts(written: Str, surname: Str, given_words: [Word], take suffix: Text
     }
   }
 
-  Name { written, surname, given, suffix, key }
+  Name { written: Cell { exact: written }, surname, given, suffix, key }
 }
 
 // The same for two names that are the same in whole, suffix included.

@@ -12,7 +12,7 @@ fn compare(a: Str, b: Str) -> Agreement { agreement(name(a), name(b)) }
 
 test "a name is read with its surname last, or before a comma" {
   expect name(" Wei-Ming  Chen ") == Name {
-    written: "Wei-Ming  Chen",
+    written: Cell { exact: "Wei-Ming  Chen" },
     surname: "chen",
     given: [whole("wei"), whole("ming")],
     suffix: none,
@@ -20,7 +20,7 @@ test "a name is read with its surname last, or before a comma" {
   }
 
   expect name("van der Berg, J.P.") == Name {
-    written: "van der Berg, J.P.",
+    written: Cell { exact: "van der Berg, J.P." },
     surname: "van der berg",
     given: [initial_of("j"), initial_of("p")],
     suffix: none,
@@ -38,7 +38,7 @@ test "a name needs a surname" {
 
 test "a name is kept as it was written, with its suffix and et al." {
   expect name("Smith, John, Jr., et al.") == Name {
-    written: "Smith, John, Jr., et al.",
+    written: Cell { exact: "Smith, John, Jr., et al." },
     surname: "smith",
     given: [whole("john")],
     suffix: "jr",

@@ -13,7 +13,7 @@ pub fn save(path: Path, papers: [Paper], history: History) {
   for at, first in first_papers(history) {
     csv.add_exact_row(
       edit text,
-      [papers[at].id, papers[at].author.written, papers[first].id],
+      [papers[at].id.exact, papers[at].author.written.exact, papers[first].id.exact],
       ',',
       :lf,
     )

@@ -33,6 +33,13 @@ test "a profile is called by its first paper's id" {
     == "id,name,profile\nA,Wei Chen,A\nB,Wei Chen,A\nC,Wei Chen,C\nD,Wei Chen,C\n"
 }
 
+test "an id keeps its line break, in both of its columns" {
+  run_as_written()
+  records = papers.read("id,name,coauthors,institution,year\n\"P\n1\",Roy,,,\n")
+  save("o.csv", records, History(Frozen.of(Links.among(records)), []))
+  expect io.read_text("o.csv") == "id,name,profile\n\"P\n1\",Roy,\"P\n1\"\n"
+}
+
 // Saves the sample's output over a file, and expects that to be replaced or else left whole.
 fn expect_save_over(contents: [u8], is_replaced: Bool) {
   run_as_written()

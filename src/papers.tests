@@ -3,22 +3,24 @@ const header = "name,coauthors,institution,year\n"
 test "the sample has sixteen papers" {
   papers = read(sample)
   expect papers.size == 16
-  expect papers[9].id == "P10" and papers[9].author.written == "W. Chen" and papers[9].year == 2016
-  expect papers[9].coauthors.values() == ["Priya Nair", "Omar Said"]
+  expect papers[9].id.exact == "P10"
+    and papers[9].author.written.exact == "W. Chen"
+    and papers[9].year == 2016
+  expect papers[9].coauthors.map((_, name) => name.exact) == ["Priya Nair", "Omar Said"]
   expect papers[9].institution?.key == "alder university"
-  expect papers[9].title == "Masking without fresh randomness"
+  expect papers[9].title.exact == "Masking without fresh randomness"
 }
 
 test "columns may come in any order and case, and ids and titles are optional" {
   [paper] = read("Year, Name ,notes,Institution,Coauthors\r\n2001,\"Chen, Wei\",x,A  B,\r\n")
     else panic("that's one paper")
-  expect paper.id == "#1" and paper.title == "" and paper.year == 2001
+  expect paper.id.exact == "#1" and paper.title.exact == "" and paper.year == 2001
   expect paper.author.surname == "chen" and paper.institution?.key == "a b"
 }
 
 test "a paper with no id is called by its row, and not by its line" {
   papers = read("\u{feff}id,title,{header},\"Two\nlines\",Chen,,,\n\nb,,Roy,,,\n,,Li,,,\n")
-  expect papers.map(paper => paper.id) == ["#1", "b", "#3"]
+  expect papers.map(paper => paper.id.exact) == ["#1", "b", "#3"]
 }
 
 test "only the name has to be filled in" {
@@ -101,8 +103,9 @@ test "a cell that names nothing reads as a blank one does" (choices: List<u8>) {
 test "a name that only looks like a placeholder counts" {
   written = each("E. Tal", "Li Na", "N. A. Roy", "N. One", "Unknown Worlds Lab", "42", "北大")
   paper = read("{header}Chen,{written},{written},\n")[0]
-  expect paper.coauthors.values() == [written] and paper.institution?.written == written
-  expect read("{header}{written},,,\n")[0].author.written == written
+  expect paper.coauthors.map((_, name) => name.exact) == [written]
+    and paper.institution?.written.exact == written
+  expect read("{header}{written},,,\n")[0].author.written.exact == written
 }
 
 test "Anonymous and N/A get no profile, and Anonymous is no coauthor" {

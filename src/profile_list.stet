@@ -3,7 +3,6 @@ import extra/term_ui as ui
 import extra/tui { Style }
 import ./app { App }
 import ./id_line
-import ./leftovers { on_one_line }
 import ./scene { Place, Row }
 import ./styles
 
@@ -36,7 +35,7 @@ pub fn show(edit app: App) {
   ui.panel(title, width: :fill, padding: (1, 0), () => ui.with_size((width, _) => {
     shown = columns[..if width < width_for_titles { columns.size - 1 } else { columns.size }]
     selected = ui.table_list("papers", shown, rows.size, selected, (row, column) => {
-      ui.label(on_one_line(cell_text(app, rows[row], column)), style: row_style(app, rows[row]))
+      ui.label(cell_text(app, rows[row], column), style: row_style(app, rows[row]))
     })
   }))
 
@@ -52,9 +51,9 @@ fn cell_text(app: App, row: Row, column: Size) -> Text {
   match column {
     0 => bracket(row.place) + if app.picks.has(row.paper) { "●" } else { "" }
     1 => id_line.shorten(paper.id, id_columns)
-    2 => paper.author.written
+    2 => "{paper.author.written}"
     3 => if paper.year is some(year) { "{year}" } else { "" }
-    4 => paper.institution?.written else ""
-    else => paper.title
+    4 => if paper.institution is some(institution) { "{institution.written}" } else { "" }
+    else => "{paper.title}"
   }
 }

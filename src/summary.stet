@@ -1,7 +1,6 @@
 // What's left on the terminal after the screen closes, so that the curator keeps her corrections.
 import printf
 import ./history { History }
-import ./leftovers { on_one_line }
 import ./marks { Verdict }
 import ./papers { Paper }
 
@@ -19,7 +18,7 @@ pub fn lines(papers: [Paper], history: History) -> List<Text> {
   report.push("Corrected profiles:")
   for profile in corrected_profiles(history) { report.push("  {describe(papers, profile)}") }
 
-  report.map(line => printf.replace_control_chars(on_one_line(line)))
+  report.map(line => printf.replace_control_chars(line))
 }
 
 fn corrected_profiles(history: History) -> List<List<Size>> {
@@ -53,6 +52,7 @@ fn corrected_profiles(history: History) -> List<List<Size>> {
 }
 
 fn describe(papers: [Paper], profile: [Size]) -> Text {
-  spellings = Set.of(profile.map(paper => on_one_line(papers[paper].author.written))).keys()
-  "{spellings.join(" / ")}: {profile.map(paper => papers[paper].id).join(", ")}"
+  spellings = Set.of(profile.map(paper => "{papers[paper].author.written}")).keys()
+  ids = profile.map(paper => "{papers[paper].id}")
+  "{spellings.join(" / ")}: {ids.join(", ")}"
 }

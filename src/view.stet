@@ -5,7 +5,6 @@ import ./app { App, Notice }
 import ./chain_line
 import ./dialogs
 import ./id_line { Piece }
-import ./leftovers { on_one_line }
 import ./mark_list
 import ./merge_panels
 import ./profile_list
@@ -111,9 +110,9 @@ fn selected_paper(app: App) {
     // The id comes first, and the rest has what room that leaves.
     space = id_line.words(" ")
     var runs = id_line.fit([space, id_line.id(paper.id, styles.strong), space], width)
-    runs.push(Run { text: on_one_line(paper.title) })
+    runs.push(Run { text: "{paper.title}" })
     if not paper.coauthors.is_empty() {
-      coauthors = on_one_line(paper.coauthors.values().join("; "))
+      coauthors = paper.coauthors.map((_, name) => "{name}").join("; ")
       runs.push(Run { text: " with {coauthors}", style: styles.muted })
     }
 

@@ -1,5 +1,4 @@
 import ./screen { Screen, down, left, listed_marks, right, side_panels }
-import ./papers
 
 fn screen_after(keys: Str) -> Text {
   var screen = Screen()
@@ -370,9 +369,4 @@ test "no keys part a paper from its row, or go against a mark" (
       expect if mark.verdict == :same { is_together or not is_past_marks } else { not is_together }
     }
   }
-}
-
-test "a line break in an institution is drawn as a space" {
-  var screen = Screen(papers.sample.replace("Skerry Marine Lab", "\"Skerry Marine\nLab\""))
-  expect side_panels(screen.press(right)).has("+20 both at Skerry Marine Lab")
 }

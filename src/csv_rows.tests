@@ -1,10 +1,8 @@
-// What a spreadsheet leaves in a file makes no difference to what's read or shown.
+// The empty rows that a spreadsheet leaves in a file make no difference to what's read.
 import system { FakeDisk }
 import ./ids
 import ./marks_file { MarksFile }
 import ./papers
-import ./screen { Screen, down, right }
-import ./summary
 
 with Fs, Disk, FileInfo, FileControl = FakeDisk.new()
 
@@ -27,7 +25,7 @@ fn with_rows(lines: [Str], rows: [EmptyRow], line_ending: Str) -> (Text, Text) {
 
 fn records_read(text: Str, id_rule: ids.Rule) -> Text {
   found = papers.read(text, id_rule) catch e { return "{e}" }
-  found.map(paper => "{paper.id} {paper.author.written} {paper.title}").join("; ")
+  found.map(paper => "{paper.id.exact} {paper.author.written.exact} {paper.title.exact}").join("; ")
 }
 
 test "in records, a row of commas and spaces is read as a blank line is" (rows: List<EmptyRow>) {
@@ -58,32 +56,5 @@ test "a row with anything else in it is refused, and a cell's own lines are kept
   header = "name,coauthors,institution,year,title\n"
   expect papers.read("{header}Roy,,,,\n,,,,x\n") fails papers.Problem.bad_name(3, "", :blank)
   expect papers.read("{header},,,,\n") fails papers.Problem.no_papers
-  expect papers.read("{header}Roy,,,,\"a\n,,\n \nb\"\n")[0].title == "a\n,,\n \nb"
-}
-
-// Every cell of text has the gap in it. Returns each screen of a session, and then the summary.
-fn session_with(gap: Str, columns: Int) -> List<Text> {
-  var records = "id,name,coauthors,institution,year,title\n"
-  for at, given in ["Wei", "Wei", "W."] {
-    cells = ["paper_{at}", "{given}_Chen", "Al_Roy;Bo_Li", "Skerry_Lab", "2000", "Kelp_beds"]
-    records.add(cells.map(cell => "\"{cell.replace("_", gap)}\"").join(",") + "\n")
-  }
-
-  var screen = Screen(records, size: (columns, 24))
-  shown = ["", right, right, "\x1b[H {down} j", "m", "u", "d", "e"].map(keys => screen.press(keys))
-  shown + summary.lines(screen.app.papers.value, screen.app.history.value)
-}
-
-test "a name isn't shown twice for having a line break on just one paper" {
-  var screen = Screen("name,coauthors,institution,year\nAl Roy,,Alder,\n\"Al\nRoy\",,Alder,\n")
-  expect screen.press(right).contains("+25 both by Al Roy")
-  _ = screen.press("\x1b[H {down} m")
-  expect summary.lines(screen.app.papers.value, screen.app.history.value).last()
-    == "  Al Roy: #1, #2"
-}
-
-test "a line break in any cell is shown as a space is, wherever that's shown" {
-  line_break = each("\n", "\r\n", "\r", "\x0b", "\x0c", "\u{85}", "\u{2028}", "\u{2029}")
-  columns = each(80, 160)
-  expect session_with(line_break, columns) == session_with(" ", columns)
+  expect papers.read("{header}Roy,,,,\"a\n,,\n \nb\"\n")[0].title.exact == "a\n,,\n \nb"
 }
