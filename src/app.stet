@@ -9,7 +9,7 @@ import ./marks { Clash, Mark, Verdict, toggled }
 import ./marks_file { MarksFile }
 import ./papers { Paper }
 import ./questions { joining_step }
-import ./rules { are_together, is_clash, keeps_together }
+import ./rules { are_together, is_clash }
 import ./scene { Scene }
 
 pub type Dialog = closed | help | find
@@ -247,47 +247,41 @@ fn App.change_mark(edit self, mark: Mark) -> Bool {
   claim if result { MarksFile.save_toggled never failed }
   claim if result and old @marks_file is not none { MarksFile.save_toggled returned _ }
 
-  var marks = @history.marks.filter(other => other != mark)
-  if not @history.marks.has(mark) { marks.push(mark) }
-  prove marks == wanted
-
-  // The present merges follow the marks that are left, so taking one away can't make a clash.
-  prove if before.has(mark) { keeps_together(marks, @history.merges) }
-  history = History(@history.links, marks) catch Clash { apart } {
-    (text, rest) = match mark.verdict {
-      :same => ("Refused: that would join ", ", marked as different.")
-      :different => ("Refused: your marks join ", " as the same person.")
-    }
-
-    @notice = Notice { text, pair: (apart.a, apart.b), rest }
-    prove is_clash(wanted, apart) and not before.has(mark)
-    prove names_clash(@notice, wanted)
+  history = @history.with_toggled(mark) catch Clash { apart } {
+    @notice = clash_notice(mark.verdict, apart)
     return false
   }
 
   saved = @marks_file.map(file => Frozen.of(file.save_toggled(mark, @papers.value))) catch e {
-    @notice = Notice { text: "Refused, since it couldn't save: {reason_unsaved(e)}." }
+    @notice = unsaved_notice(e)
     return false
   }
 
-  var agreed = 0
-  while agreed < history.merges.size and @history.merges.get(agreed) == history.merges[agreed] {
-    agreed += 1
-  }
-
-  step = if history.merges == @history.merges { @scene.step } else { agreed }
+  step = history.step_before_change(@history.value) else @scene.step
   @set_scene(Frozen.of(history), saved, step)
   @trace_chain()
   true
 }
 
+// Says why a mark with this verdict can't stand beside `apart`.
+fn clash_notice(verdict: Verdict, apart: Mark) -> Notice {
+  (text, rest) = match verdict {
+    :same => ("Refused: that would join ", ", marked as different.")
+    :different => ("Refused: your marks join ", " as the same person.")
+  }
+
+  Notice { text, pair: (apart.a, apart.b), rest }
+}
+
 // The path is left out, since a long one would push the reason off the screen.
-fn reason_unsaved(failure: io.Error) -> Text {
-  if failure.reason is :changed {
+fn unsaved_notice(failure: io.Error) -> Notice {
+  reason = if failure.reason is :changed {
     "the file changed elsewhere, so start again"
   } else {
     "{failure.reason}"
   }
+
+  Notice { text: "Refused, since it couldn't save: {reason}." }
 }
 
 pub fn App.start_replay(edit self) {

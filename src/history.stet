@@ -5,7 +5,7 @@
 import ./barriers { are_barriers_of }
 import ./grouping { Grouping, each_alone }
 import ./links { Links }
-import ./marks { Clash, Mark }
+import ./marks { Clash, Mark, toggled }
 import ./rules {
   Merge, are_together, is_assignment, is_best, is_clash, is_permitted, keeps_apart, keeps_together,
   profile_after, scored,
@@ -52,6 +52,29 @@ pub fn History.new(take links: Frozen<Links>, take marks: List<Mark>) -> History
   }
 
   History { links, marks, merges: grouping.merges }
+}
+
+// Makes the merges again, with this mark added as the latest, or taken away if it's there.
+pub fn History.with_toggled(self, mark: Mark) -> History {
+  spec wanted = toggled(@marks, mark)
+  claim if succeeds { result.links == @links and result.marks == wanted }
+  claim if fails Clash { apart } { is_clash(wanted, apart) and not @marks.has(mark) }
+
+  var marks = @marks.filter(other => other != mark)
+  if not @marks.has(mark) { marks.push(mark) }
+  prove marks == wanted
+
+  // The present merges follow the marks that are left, so taking one away can't make a clash.
+  prove if @marks.has(mark) { keeps_together(marks, @merges) }
+  History(@links, marks)
+}
+
+// Returns the last step up to which both have the same merges, or none if no merge differs.
+pub fn History.step_before_change(self, earlier: History) -> Size? {
+  if @merges == earlier.merges { return none }
+  var step = 0
+  while step < @merges.size and earlier.merges.get(step) == @merges[step] { step += 1 }
+  step
 }
 
 // Returns each paper's profile at this step.
