@@ -63,19 +63,9 @@ pub fn link_score(a: Paper, b: Paper) -> Int? {
   // The evidence that's shown adds up to the score.
   claim if result is some(score) { score >= threshold and score == between(a, b).score() }
 
-  // Whatever the points are, a coauthor and an institution in common are never overlooked.
-  claim if names.agreement(a.author, b.author) != :conflicting
-      and coauthors_in_common(a, b) >= 1
-      and share_institution(a, b) {
-    result is not none
-  }
-
   // Different surnames are never linked, and sharing a name is never enough.
   claim if result is not none { a.author.surname == b.author.surname }
-  claim if result is not none {
-    (any key, _ in a.coauthors { b.coauthors.has(key) })
-      or a.institution is some(x) and b.institution is some(y) and x.key == y.key
-  }
+  claim if result is not none { coauthors_in_common(a, b) >= 1 or share_institution(a, b) }
 
   found = between(a, b)
   if found.name == :conflicting or found.score() < threshold { none } else { found.score() }
