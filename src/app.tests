@@ -1,5 +1,6 @@
 // Whole sessions, typed as keys and read back from the screen. The model keeps its own record of
 // what the curator marked, and never looks at the program's.
+import /test/keys { toggle_pick }
 import ./model { Library, Sketch, Step }
 import ./rules { MergeLink }
 import ./screen { Screen, left, listed_marks, listed_profiles, right, side_panels }
@@ -39,7 +40,7 @@ fn Curator.act(edit self, action: Action) -> Text {
       paper = choice % @library.size()
       if @picks.has(paper) { @picks.retain(other => other != paper) } else { @picks.push(paper) }
       if @picks.size == 3 { _ = @picks.remove(0) }
-      return "/{id(paper)}\r "
+      return toggle_pick(id(paper))
     }
     :mark(verdict) => if @picks is [a, b] {
       mark = Mark { a: min(a, b), b: max(a, b), verdict }

@@ -5,6 +5,7 @@ import extra/tui
 import server/scenarios {
   HostProcess, becomes_true, main_host, read_file, run_command, start_command, write_file,
 }
+import /test/keys { pick }
 import ./main
 import ./papers
 import ./screen { listed_marks }
@@ -34,9 +35,6 @@ fn exit_code_after(run: HostProcess, keys: Str) -> Int? {
   run.type_text(keys)
   run.wait_for_exit(5s)
 }
-
-// Neither may be picked already.
-fn pick(a: Str, b: Str) -> Text { "/{a}\r /{b}\r " }
 
 fn expect_refusal(arguments: Str, message: Str) {
   expect run_command(arguments)

@@ -1,39 +1,32 @@
 import ./chain
+import ./helpers { history_of }
 import ./marks { Verdict }
 import ./model { Library, Sketch }
 import ./papers
 import ./questions
-
-fn sample_history(marks: [Mark]) -> History {
-  History(Frozen.of(Links.among(papers.read(papers.sample))), marks)
-}
 
 fn History.final_profiles(self) -> List<List<Size>> { @profiles_at(@merges.size) }
 
 fn one_group_each(count: Size) -> List<List<Size>> { List.filled_by(count, paper => [paper]) }
 
 test "every paper starts in a profile of its own" {
-  expect sample_history([]).profiles_at(0) == one_group_each(16)
+  expect history_of(papers.sample).profiles_at(0) == one_group_each(16)
 }
 
 test "the sample fuses Wei Chen and Wen Chen" {
-  expect sample_history([]).final_profiles()
+  expect history_of(papers.sample).final_profiles()
     == [[0, 1, 2, 4, 5, 6, 9, 10, 12, 13], [3, 8, 15], [7, 11], [14]]
 }
 
 test "a mark parts them, though its papers have no link of their own" {
-  expect sample_history([Mark { a: 0, b: 1, verdict: :different }]).final_profiles()
+  expect history_of(papers.sample, [Mark { a: 0, b: 1, verdict: :different }]).final_profiles()
     == [[0, 2, 5, 10, 13], [1, 4, 6, 9, 12], [3, 8, 15], [7, 11], [14]]
-}
-
-fn history_of(library: Library, marks: [Mark]) -> History {
-  History(Frozen.of(Links.among(papers.read(library.csv()))), marks)
 }
 
 test "every step matches the plain model" (sketches: List<Sketch>, pairs: List<(u8, u8, Verdict)>) {
   library = Library(sketches)
   marks = library.marks_from(pairs)
-  history = history_of(library, marks)
+  history = history_of(library.csv(), marks)
   steps = library.steps(marks)
   expect history.merges.size == steps.size - 1
   for step, expected in steps {
@@ -51,7 +44,7 @@ test "marks are refused just when same-person marks alone join a pair that's mar
 ) {
   library = Library(sketches)
   marks = library.any_marks_from(pairs)
-  history = history_of(library, marks) catch Clash(clash) {
+  history = history_of(library.csv(), marks) catch Clash(clash) {
     expect model.clashes(marks).has(clash.apart)
     return
   }
@@ -68,7 +61,7 @@ test "a chain's weakest link is the merge that joined its ends" (
   pairs: List<(u8, u8, Verdict)>,
 ) {
   library = Library(sketches)
-  history = history_of(library, library.marks_from(pairs))
+  history = history_of(library.csv(), library.marks_from(pairs))
   for from in 0..library.size() {
     for to in 0..library.size() {
       if from != to { check_chain(history, from, to) }
@@ -103,8 +96,7 @@ fn check_chain(history: History, from: Size, to: Size) {
 // The links that merge papers by these authors, all at Alder in 2000, as "#1 #2 55".
 fn merges_among(authors: [Str]) -> List<Text> {
   rows = authors.map(author => "\"{author}\",,Alder,2000\n").join("")
-  records = papers.read("name,coauthors,institution,year\n{rows}")
-  History(Frozen.of(Links.among(records)), []).merges.map(merge => {
+  history_of("name,coauthors,institution,year\n{rows}").merges.map(merge => {
     "#{merge.link.a + 1} #{merge.link.b + 1} {merge.link.score else panic("no paper is marked")}"
   })
 }

@@ -1,9 +1,13 @@
 import system { FakeDisk, FakeStdout }
-import ./links { Links }
+import ./helpers { history_of }
 import ./marks { Mark, Verdict }
 import ./model { Library, Sketch }
 
 with Fs, Disk, FileInfo, FileControl = FakeDisk.new(), Stdout = FakeStdout.new()
+
+fn save_output_of(records: Str, marks: [Mark] = []) {
+  save("o.csv", papers.read(records), history_of(records, marks))
+}
 
 test "every paper is written once, with its name as written, in the model's last profile" (
   sketches: List<Sketch>,
@@ -11,8 +15,8 @@ test "every paper is written once, with its name as written, in the model's last
 ) {
   run_as_written()
   library = Library(sketches)
-  (records, marks) = (papers.read(library.csv()), library.marks_from(pairs))
-  save("o.csv", records, History(Frozen.of(Links.among(records)), marks))
+  marks = library.marks_from(pairs)
+  save_output_of(library.csv(), marks)
 
   last = library.steps(marks).last() else panic("there's always a first step")
   var expected = "id,name,profile\n"
@@ -26,17 +30,15 @@ test "every paper is written once, with its name as written, in the model's last
 test "a profile is called by its first paper's id" {
   run_as_written()
   rows = ["A", "B", "C", "D"].map(id => "{id},Wei Chen,,Alder,2000\n").join("")
-  records = papers.read("id,name,coauthors,institution,year\n{rows}")
   marks = [Mark { a: 0, b: 2, verdict: :different }, Mark { a: 1, b: 3, verdict: :different }]
-  save("o.csv", records, History(Frozen.of(Links.among(records)), marks))
+  save_output_of("id,name,coauthors,institution,year\n{rows}", marks)
   expect io.read_text("o.csv")
     == "id,name,profile\nA,Wei Chen,A\nB,Wei Chen,A\nC,Wei Chen,C\nD,Wei Chen,C\n"
 }
 
 test "an id keeps its line break, in both of its columns" {
   run_as_written()
-  records = papers.read("id,name,coauthors,institution,year\n\"P\n1\",Roy,,,\n")
-  save("o.csv", records, History(Frozen.of(Links.among(records)), []))
+  save_output_of("id,name,coauthors,institution,year\n\"P\n1\",Roy,,,\n")
   expect io.read_text("o.csv") == "id,name,profile\n\"P\n1\",Roy,\"P\n1\"\n"
 }
 
@@ -44,8 +46,7 @@ test "an id keeps its line break, in both of its columns" {
 fn expect_save_over(contents: [u8], is_replaced: Bool) {
   run_as_written()
   Fs.files["o.csv"] = copy contents
-  records = papers.read(papers.sample)
-  save("o.csv", records, History(Frozen.of(Links.among(records)), [])) catch _ {
+  save_output_of(papers.sample) catch _ {
     expect not is_replaced and io.read("o.csv") == contents
     return
   }

@@ -1,7 +1,6 @@
-import ./links { Links }
+import ./helpers { history_of }
 import ./marks { Verdict }
 import ./model { Library, Sketch }
-import ./papers
 
 fn places_in(group: [Size]) -> List<Place> {
   if group.size == 1 { return [:alone] }
@@ -17,7 +16,7 @@ test "the rows list each profile in a bracket, and tell the merge's two sides ap
 ) {
   library = Library(sketches)
   marks = library.marks_from(pairs)
-  history = History(Frozen.of(Links.among(papers.read(library.csv()))), marks)
+  history = history_of(library.csv(), marks)
   steps = library.steps(marks)
   for step, expected in steps {
     shown = Scene.at(history, step)

@@ -1,10 +1,9 @@
-import ./links { Links }
+import ./helpers { history_of }
 import ./marks { Mark, Verdict }
 import ./model { Library, Sketch }
 
 fn summary_of(csv: Str, marks: [Mark]) -> List<Text> {
-  records = papers.read(csv)
-  lines(records, History(Frozen.of(Links.among(records)), marks))
+  lines(papers.read(csv), history_of(csv, marks))
 }
 
 test "there's no summary without a mark" { expect summary_of(papers.sample, []).is_empty() }

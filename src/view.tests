@@ -1,3 +1,4 @@
+import /test/keys { pick }
 import ./screen { Screen, down, left, listed_marks, right, side_panels }
 
 fn screen_after(keys: Str) -> Text {
@@ -147,11 +148,8 @@ test "a mark can be taken away" {
   expect screen_after("u").contains("There are no marks.")
 }
 
-// Picks two papers by their ids, and marks or unmarks them. Neither may be picked already.
-fn mark(a: Str, b: Str) -> Text { "/{a}\r /{b}\r d" }
-
 // Each of these parts a different profile.
-const three_marks = mark("P01", "P02") + mark("P04", "P09") + mark("P08", "P12")
+const three_marks = "{pick("P01", "P02")}d{pick("P04", "P09")}d{pick("P08", "P12")}d"
 
 // The listed marks, without the links that they block.
 fn marked_pairs(screen: Str) -> List<Text> {
@@ -167,7 +165,7 @@ test "a new mark keeps the earlier ones" {
 }
 
 test "each mark is listed with the link that it blocks at this step" {
-  expect listed_marks(screen_after("{three_marks}{mark("P15", "P16")}e")) == [
+  expect listed_marks(screen_after("{three_marks}{pick("P15", "P16")}de")) == [
     "P15 ≠ P16",
     "P08 ≠ P12 blocks P08 ╳72╳ P12",
     "P04 ≠ P09 blocks P04 ╳61╳ P09",
@@ -180,7 +178,7 @@ test "each mark is listed with the link that it blocks at this step" {
 test "two marks can block one link, and leave a merge with no runner-up" {
   rows = ["A", "B", "C", "D"].map(id => "{id},Wei Chen,,Alder,2000\n").join("")
   var screen = Screen("id,name,coauthors,institution,year\n{rows}")
-  first = side_panels(screen.press("{mark("A", "C")}{mark("B", "D")}s{right}"))
+  first = side_panels(screen.press("{pick("A", "C")}d{pick("B", "D")}ds{right}"))
   expect first[1] == "55 points link A and B"
   expect first[7..9] == ["Runner-up, tied", "55 points link B and C"]
 
@@ -191,7 +189,7 @@ test "two marks can block one link, and leave a merge with no runner-up" {
 }
 
 test "taking one mark away keeps the others" {
-  shown = screen_after("{three_marks}{mark("P09", "P04")}e")
+  shown = screen_after("{three_marks}{pick("P09", "P04")}de")
   expect marked_pairs(shown) == ["P08 ≠ P12", "P01 ≠ P02"]
   expect shown.contains("16 papers in 6 profiles")
 }
@@ -254,7 +252,7 @@ test "whatever key stops a replay, the marks stay as they are" {
 }
 
 test "a key that only stops a replay leaves the screen as any other does" {
-  before = mark("P01", "P02") + "r"
+  before = "{pick("P01", "P02")}dr"
   expect screen_after(before + each("d", "m", "u")) == screen_after(before + "x")
 }
 

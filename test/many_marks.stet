@@ -1,6 +1,7 @@
 // Times the built program, PROGRAM, with both many links and many marks.
 import exec
 import io
+import ./keys { pick }
 import ./playing { crowded_records, on_terminal, play }
 
 // For a key or a start that should take about a second.
@@ -21,7 +22,7 @@ fn play_with_older_marks(program: Path) {
     first,
     steps: [
       ("", "0 of 18999"),
-      ("/C0\r /C1\r d", "C0 and C1 are by different people."),
+      ("{pick("C0", "C1")}d", "C0 and C1 are by different people."),
       ("r", "With 2,001 marks, the merges end in 4,002 profiles."),
       ("\x1b[D", "Step 18997 of 18998"),
     ],

@@ -3,10 +3,11 @@
 // Whole screens are tested with a ui.Session, in src/view.tests.
 import exec
 import io
+import ./keys { pick }
 import ./playing { crowded_records, on_terminal, play }
 
 fn marking_step(a: Int, b: Int) -> (Text, Text) {
-  ("/P{a}\r /P{b}\r d", "P{a} and P{b} are by different people.")
+  ("{pick("P{a}", "P{b}")}d", "P{a} and P{b} are by different people.")
 }
 
 // Half a million papers, with ten by each scholar.
@@ -42,7 +43,7 @@ fn main() {
   :started(on_crowd) = exec.start("{program} crowded.csv", options) else panic("it didn't start")
   var steps: List<(Text, Text)> = [
     ("", "3,000 papers in 3,000 profiles"),
-    ("/P2998\r /P2999\r j", "Merge 2999 joined P2998 and P2999."),
+    ("{pick("P2998", "P2999")}j", "Merge 2999 joined P2998 and P2999."),
     ("dr", "With 1 mark, the merges end in 2 profiles."),
   ]
   for paper in 2800..2918 by 2 { steps.push(marking_step(paper, paper + 1)) }
@@ -66,7 +67,7 @@ fn main() {
     ("e", "500,000 papers in 50,000 profiles"),
     ("\x1b[D\x1b[D\x1b[C", "500,000 papers in 50,001 profiles"),
     ("/nobody\rn", "No paper mentions nobody."),
-    ("/P499990\r /P499999\r j", "Merge 450000 joined P499990 and P499999."),
+    ("{pick("P499990", "P499999")}j", "Merge 450000 joined P499990 and P499999."),
     ("d", "Merge 450000 is undone."),
     ("u", "are no longer marked."),
     ("s", "500,000 papers in 500,000 profiles"),
@@ -88,7 +89,7 @@ fn main() {
   play(with_files, [
     ("", "2,000 marks, 1 waiting"),
     ("e", "500,000 papers in 50,000 profiles"),
-    ("/P19\r /P499999\r m", "2,001 marks, 1 waiting"),
+    ("{pick("P19", "P499999")}m", "2,001 marks, 1 waiting"),
     ("d", "Refused: your marks join P19 and P499999"),
   ])
 
