@@ -1,8 +1,7 @@
 // Times the built program, PROGRAM, with both many links and many marks.
-import exec
 import io
 import ./keys { pick }
-import ./playing { crowded_records, on_terminal, play }
+import ./playing { built_program, crowded_records, play }
 
 // For a key or a start that should take about a second.
 const quick_limit = 4s
@@ -17,9 +16,8 @@ fn play_with_older_marks(program: Path) {
   older = List.filled_by(2000, at => "P{at * 10},P{at * 10 + 1},different\n")
   io.save("older.csv", "a,b,mark\n{older.join("")}")
   command: Command = "{program} many.csv --marks older.csv"
-  :started(first) = exec.start(command, on_terminal()) else panic("it didn't start")
   play(
-    first,
+    command,
     steps: [
       ("", "0 of 18999"),
       ("{pick("C0", "C1")}d", "C0 and C1 are by different people."),
@@ -29,8 +27,7 @@ fn play_with_older_marks(program: Path) {
     key_limit: quick_limit,
   )
 
-  :started(second) = exec.start(command, on_terminal()) else panic("it didn't start")
-  play(second, [("", "0 of 18998")], quick_limit)
+  play(command, [("", "0 of 18998")], quick_limit)
 }
 
 // One mark blocks over two million links. No key may be slow, whatever the other marks are, and
@@ -47,15 +44,13 @@ fn play_with_marks_in_any_order(program: Path) {
     for place in [0, others.size / 2, others.size] {
       rows = "{others[..place].join("")}C0,C1,different\n{others[place..].join("")}"
       io.save("any.csv", "a,b,mark\n{rows}")
-      :started(run) = exec.start("{program} many.csv --marks any.csv", on_terminal())
-        else panic("it didn't start")
       steps: List<(Text, Text)> = [
         ("", "0 of {merges}"),
         ("e", "Step {merges} of"),
         ("\x1b[D", "Step {merges - 1} of"),
         ("u", "are no longer marked."),
       ]
-      play(run, steps, quick_limit)
+      play("{program} many.csv --marks any.csv", steps, quick_limit)
     }
   }
 }
@@ -68,8 +63,8 @@ fn many_marks_row(at: Int) -> Text {
 }
 
 fn main() {
-  program = Env.get("PROGRAM") else panic("PROGRAM isn't set")
+  program = built_program()
   io.save("many.csv", crowd_and_others())
-  play_with_older_marks("{program}")
-  play_with_marks_in_any_order("{program}")
+  play_with_older_marks(program)
+  play_with_marks_in_any_order(program)
 }

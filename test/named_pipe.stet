@@ -2,14 +2,12 @@
 import exec
 import file_details
 import io
-import ./playing { on_terminal, play }
+import ./playing { built_program, play }
 
 fn main() {
-  program = Env.get("PROGRAM") else panic("PROGRAM isn't set")
   file_details.make_pipe("o.csv", 0o600)
   :started(reader) = exec.start("dd if=o.csv of=received.csv") else panic("dd didn't start")
-  :started(run) = exec.start("{program} --out o.csv", on_terminal()) else panic("it didn't start")
-  play(run, [("", "16 papers in 16 profiles")])
+  play("{built_program()} --out o.csv", [("", "16 papers in 16 profiles")])
   if not exec.wait_for_end(reader) is :exited(0) { panic("the pipe wasn't read") }
 
   received = io.read_text("received.csv")

@@ -7,7 +7,12 @@ import extra/tui
 // NOTES.md promises about seven seconds, and this leaves room for a slow machine.
 const replay_limit = 14s
 
-pub fn on_terminal() -> exec.Start {
+pub fn built_program() -> Path {
+  program = Env.get("PROGRAM") else panic("PROGRAM isn't set")
+  "{program}"
+}
+
+fn on_terminal() -> exec.Start {
   exec.Start {
     input: :terminal,
     output: :terminal,
@@ -17,8 +22,10 @@ pub fn on_terminal() -> exec.Start {
   }
 }
 
-// Types each step's keys, waits until a terminal emulator shows its text, and at last quits.
-pub fn play(child: exec.Child, steps: [(Text, Text)], key_limit: Duration = 30s) {
+// Starts the command on a terminal. Then it types each step's keys, waits until an emulator shows
+// that step's text, and at last quits.
+pub fn play(command: Command, steps: [(Text, Text)], key_limit: Duration = 30s) {
+  :started(child) = exec.start(command, on_terminal()) else panic("it didn't start")
   terminal = Exec.stream(child, :input) else panic("it has no terminal")
   var screen = tui.Pane.new(80, 24, 0)
   for (keys, text) in steps {
