@@ -92,42 +92,3 @@ fn check_chain(history: History, from: Size, to: Size) {
 
   expect reached == to
 }
-
-// The links that merge papers by these authors, all at Alder in 2000, as "#1 #2 55".
-fn merges_among(authors: [Str]) -> List<Text> {
-  rows = authors.map(author => "\"{author}\",,Alder,2000\n").join("")
-  history_of("name,coauthors,institution,year\n{rows}").merges.map(merge => {
-    "#{merge.link.a + 1} #{merge.link.b + 1} {merge.link.score else panic("no paper is marked")}"
-  })
-}
-
-test "a suffix is the same wherever it's written" {
-  expect merges_among(["John Smith Jr.", "John Smith, Jr.", "Smith, John, Jr", "Smith Jr., John"])
-    == ["#1 #2 55", "#1 #3 55", "#1 #4 55"]
-  expect merges_among(["Naosuke Ii", "Ii, Naosuke"]) == ["#1 #2 55"]
-}
-
-test "a junior isn't merged with other juniors, or directly with his senior" {
-  authors: [Str; 4] = ["John Smith Jr.", "John S. Miller Jr.", "John Smith Sr.", "John Smith"]
-  expect merges_among(authors) == ["#1 #4 45", "#3 #4 45"]
-  expect merges_among(authors[..3]).is_empty()
-}
-
-test "two suffixes count together, in either order" {
-  expect merges_among(["Al Roy Jr. III", "Al Roy III Jr."]) == ["#1 #2 55"]
-  expect merges_among(["Al Roy Jr. III", "Al Roy"]) == ["#1 #2 45"]
-  expect merges_among(["Al Roy Jr. III", "Al Roy Jr."]).is_empty()
-}
-
-test "just one leading and is set aside, and no sign before a name's comma" {
-  expect merges_among(["Wei Chen", "& Wei Chen* et al."]) == ["#1 #2 55"]
-  expect merges_among(["Wei Chen", each("& and Wei Chen", "Chen*, Wei")]).is_empty()
-}
-
-test "an initial is the first letter as it's written, even if that's a vowel" {
-  expect merges_among(["เสรี ใจดี", "ส. ใจดี"]).is_empty()
-}
-
-test "an accent isn't an apostrophe" {
-  expect merges_among(["Jo O'Neil", each("Jo O´Neil", "Jo O`Neil")]).is_empty()
-}

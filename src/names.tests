@@ -1,3 +1,5 @@
+import ./helpers { score }
+
 fn name(text: Str) -> Name {
   Name.read(text) catch _ { panic("that's a name") }
 }
@@ -148,4 +150,19 @@ test "a name's key has just the letters of its surname and given names" (text: T
   }
 
   expect found.key.replace("-", "") == "roy,{found.given_letters().join("")}"
+}
+
+test "Paul A. Smith isn't Paula Smith, as an author or as a coauthor" {
+  expect score("Paul A. Smith,,Alder,2010", "Paula Smith,,Alder,2010") is none
+  expect score("Wei Chen,Paul A. Smith,,", "Wei Chen,Paula Smith,,") is none
+  expect score("Paul A. Smith,Paula Smith,,", "Paul A. Smith,Paula Smith,,") == 25 + 20
+}
+
+test "an initial may follow a comma, and a placeholder may end in one" {
+  expect score(`"Chen, W",N.A.; Anonymous,Alder,2000`, "Wei Chen,Anonymous,Alder,2001")
+    == 15 + 20 + 9
+}
+
+test "a fourth given name on one paper keeps two names from being the same" {
+  expect score("Ann Bea Cy Roy,,Alder,2000", "Ann Bea Cy Di Roy,,Alder,2000") == 45
 }

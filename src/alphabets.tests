@@ -1,5 +1,6 @@
 // Names in any script are read and compared just as the same names in Latin letters are.
 import ./evidence
+import ./helpers { merges_among, score }
 import ./papers
 
 // Each has three letters. The last alphabets have an accent that Unicode keeps apart from its
@@ -33,7 +34,7 @@ type Outcome = refused | apart | linked(Int)
 fn outcome(rows: Str, letters: [Str]) -> Outcome {
   written = rows.replace("0", letters[0]).replace("1", letters[1]).replace("2", letters[2])
   records = papers.read("name,coauthors,institution,year\n{written}") catch _ { return :refused }
-  if evidence.link_score(records[0], records[1]) is some(score) { :linked(score) } else { :apart }
+  if evidence.link_score(records[0], records[1]) is some(points) { :linked(points) } else { :apart }
 }
 
 test "two names score in any script as they do in Latin letters" (first: Shape, second: Shape) {
@@ -56,4 +57,20 @@ test "an author's own initial earns nothing in any script, whatever closes the n
 test "a short form of more than one letter is no initial" {
   (short, full) = each(("Yu.", "Yuri"), ("रा.", "राम"), ("के.", "केशव"), ("สุ.", "สุดา"))
   expect outcome("{short} Roy,Bo Li,Alder,\n{full} Roy,Bo Li,Alder,\n", alphabets[0]) == :apart
+}
+
+test "an initial in a script without capitals is linked to its name" {
+  (full, initial) = each(("रमेश शर्मा", "र. शर्मा"), ("สมชาย ใจดี", "ส. ใจดี"), ("דוד כהן", "ד. כהן"))
+  expect score("{full},Al Roy,Alder,2010", "{initial},Al Roy,Alder,2010") == 65
+  expect score("{full},{initial},Skerry Lab,1990", "{full},{initial},Kestrel Tech,1990") is none
+  expect score("{initial},,Alder,", "{initial},,Alder,") is none
+}
+
+test "without a dot, a letter that has no capital is a whole name" {
+  expect score("\"陈, 伟\",,Alder,", "\"陈, 伟\",,Alder,") == 45
+  expect score("\"陈, 伟\",Al Roy,Alder,", "\"陈, 伟明\",Al Roy,Alder,") is none
+}
+
+test "an initial is the first letter as it's written, even if that's a vowel" {
+  expect merges_among(["เสรี ใจดี", "ส. ใจดี"]).is_empty()
 }
