@@ -1,5 +1,8 @@
 // A line break inside a cell is shown as a space is.
+import server/scenarios { read_file, write_file }
+import ./main
 import ./papers
+import ./runs { exit_code_after, press, start }
 import ./screen { Screen, down, right, side_panels }
 import ./summary
 
@@ -33,4 +36,14 @@ test "a line break in any cell is shown as a space is, wherever that's shown" {
 test "a line break in an institution is drawn as a space" {
   var screen = Screen(papers.sample.replace("Skerry Marine Lab", "\"Skerry Marine\nLab\""))
   expect side_panels(screen.press(right)).has("+20 both at Skerry Marine Lab")
+}
+
+test "a line break is listed as a space, but a search and the output keep it" with scenarios {
+  scenarios.run(main.main, autostart: false, () => {
+    write_file("r.csv", "id,name,coauthors,institution,year\nP1,\"Al\nRoy\",,,\n")
+    run = start("r.csv --out o.csv", "P1 Al Roy")
+    press(run, "/Al Roy\r", "No paper mentions Al Roy.")
+    expect exit_code_after(run, "q") == 0
+    expect read_file("o.csv") == "id,name,profile\nP1,\"Al\nRoy\",P1\n"
+  })
 }

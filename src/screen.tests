@@ -23,6 +23,12 @@ pub fn Screen.frame_after(edit self, keys: Str) -> Frame {
 // Returns the text on the screen after these keys are typed.
 pub fn Screen.press(edit self, keys: Str) -> Text { @frame_after(keys).text() }
 
+// Returns the text on the screen after these keys are typed on the sample.
+pub fn screen_after(keys: Str) -> Text {
+  var screen = Screen()
+  screen.press(keys)
+}
+
 // Twenty of these are the seven seconds that a replay may take.
 const beat = 350ms
 
