@@ -71,12 +71,11 @@ fn from_parts(written: Str, surname: Str, given_words: [Word], take suffix: Text
   for word in given_words {
     invariant unbroken(key.bytes) == unbroken(surname.bytes) + [','] + letters_of(given)
 
-    parts = word.parts()
-    if parts.is_empty() { continue }
+    if word.is_only_hyphens() { continue }
     is_initial = word.is_initial()
     if not given.is_empty() and is_initial != was_initial { key.push('-') }
     was_initial = is_initial
-    for part in parts {
+    for part in word.parts() {
       given.push(Given { letters: part.letters, is_initial: part.is_initial() })
       key.add(part.letters)
     }

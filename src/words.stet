@@ -32,19 +32,24 @@ pub fn cut_last_word(text: Str) -> (Str, Str) {
 }
 
 // The parts that hyphens join, as Min and A are in Min-A. Only one that ends the word has its dot.
-pub fn Word.parts(self) -> List<Word> {
-  claim every part in result { not part.letters.has('-') }
+pub fn Word.parts(self) -> Parts { Parts { rest: @letters, has_dot: @has_dot } }
 
-  var parts = List<Word>(), rest = @letters
-  loop {
-    (letters, after) = rest.cut('-')
-    if not letters.is_empty() {
-      parts.push(Word { letters, has_dot: @has_dot and after is none })
+// Making a list for each word would slow the reading of records with many coauthors.
+pub type Parts { rest: Str?, has_dot: Bool }
+
+pub Parts is Iterator {
+  fn next(edit self) -> Word? {
+    claim if result is some(part) { not part.letters.has('-') }
+
+    loop {
+      (letters, after) = (try @rest).cut('-')
+      @rest = after
+      if not letters.is_empty() { return Word { letters, has_dot: @has_dot and after is none } }
     }
-
-    rest = after else return parts
   }
 }
+
+pub fn Word.is_only_hyphens(self) -> Bool { @letters.bytes.all(byte => byte == '-') }
 
 // Whether it's just one initial, once its hyphens are left out.
 pub fn Word.is_initial(self) -> Bool {
@@ -54,9 +59,7 @@ pub fn Word.is_initial(self) -> Bool {
 
 // As W and J-P are, but not Min-A.
 pub fn Word.is_all_initials(self) -> Bool {
-  if not @letters.has('-') { return @is_initial() }
-  parts = @parts()
-  not parts.is_empty() and parts.all(part => part.is_initial())
+  @parts().all(part => part.is_initial()) and not @is_only_hyphens()
 }
 
 // A letter with no capital is an initial only with its dot, since in Chinese one character can be a

@@ -7,8 +7,8 @@ test "a word has the dot that comes straight after it" {
 }
 
 test "of a word's parts, only one that ends it has its dot" {
-  expect dotted(words_of("j-p.")[0].parts()) == ["j", "p."]
-  expect dotted(words_of("-j--p-.")[0].parts()) == ["j", "p"]
+  expect dotted(words_of("j-p.")[0].parts().list()) == ["j", "p."]
+  expect dotted(words_of("-j--p-.")[0].parts().list()) == ["j", "p"]
 }
 
 test through_last_word {
