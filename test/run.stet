@@ -12,7 +12,31 @@ fn database_records() -> Text {
   text
 }
 
-// This is the walk in README.md.
+// This is the example in README.md.
+fn follow_example(program: Path) {
+  io.save(
+    "records.csv",
+    """
+      id,name,coauthors,institution,year
+      A,Wei Chen,Marta Ilves,Skerry Lab,2009
+      B,Wen Chen,Priya Nair,Kestrel Tech,2015
+      C,Wei Chen,Marta Ilves,Alder University,2014
+      D,W. Chen,Priya Nair,Alder University,2015
+      """,
+  )
+  play("{program} records.csv --marks example.csv --out profiles.csv", [
+    ("", "4 papers in 4 profiles"),
+    ("e", "4 papers in 1 profile"),
+    ("\x1b[H \x1b[B ", "A ─50─ C ╳44╳ D ─45─ B"),
+    ("j", "Merge 3 joined A and B."),
+    ("dr", "With 1 mark, the merges end in 2 profiles."),
+  ])
+
+  if io.read_text("example.csv") != "a,b,mark\nA,B,different\n" { panic("the mark wasn't kept") }
+  profiles = "id,name,profile\nA,Wei Chen,A\nB,Wen Chen,B\nC,Wei Chen,A\nD,W. Chen,B\n"
+  if io.read_text("profiles.csv") != profiles { panic("the profiles weren't corrected") }
+}
+
 fn walk_through_sample(program: Path) {
   play("{program}", [
     ("", "16 papers in 16 profiles"),
@@ -98,6 +122,7 @@ fn keep_files_for_database(program: Path) {
 
 fn main() {
   program = built_program()
+  follow_example(program)
   walk_through_sample(program)
   play_with_long_ids(program)
   mark_in_crowd(program)
